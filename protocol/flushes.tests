@@ -1,0 +1,44 @@
+fn pages(space: Space, start: u64, end: u64) -> Flush { :pages(Pages { space, start, end }) }
+
+fn after_adding(flushes: [Flush]) -> List<Flush> {
+  var set = FlushSet.new()
+  for flush in flushes { set.add(flush) }
+  copy set.items()
+}
+
+test merged {
+  pages(1, 0, 4), pages(1, 2, 6) => pages(1, 0, 6)
+  pages(1, 4, 6), pages(1, 0, 4) => pages(1, 0, 6)
+  pages(1, 0, 4), pages(1, 5, 6) => none
+  pages(1, 0, 4), pages(2, 0, 4) => none
+  pages(1, 0, 4), :space(1)      => Flush.space(1)
+  :space(2), pages(1, 0, 4)      => none
+  :space(1), :space(2)           => none
+  :space(1), :everything         => Flush.everything
+}
+
+test "a range that fills a gap joins both of its neighbors" {
+  expect after_adding([pages(1, 0, 2), pages(1, 4, 6), pages(1, 2, 4)]) == [pages(1, 0, 6)]
+}
+
+test "a full set widens only the address space that overflowed it" {
+  scattered = List.filled_by(flush_slots, i => pages(1, u64(2 * i), u64(2 * i + 1)))
+  expect after_adding(scattered) == scattered
+  expect after_adding([pages(2, 0, 1)].list() + scattered) == [pages(2, 0, 1), Flush.space(1)]
+}
+
+test "one address space too many becomes a flush of everything" {
+  spaces = List.filled_by(flush_slots, i => Flush.space(u32(i)))
+  expect after_adding(spaces) == spaces
+  expect after_adding(spaces + [each(pages(99, 0, 1), Flush.space(99))]) == [Flush.everything]
+}
+
+test "no two flushes that could be merged are left apart" (ranges: List<(u8, u8, u8)>) {
+  flushes = after_adding(
+    ranges.map(((space, start, size)) => pages(space % 3, start % 32, start % 32 + size % 4 + 1))
+  )
+
+  for i, a in flushes {
+    for b in flushes[..i] { expect merged(a, b) is none }
+  }
+}
