@@ -1,0 +1,194 @@
+// The call layer. It has no clock and runs nothing itself. Each method is one atomic step by one
+// core, and the caller may interleave the cores' steps in any order.
+//
+// A core enters the layer when it sends a request or takes an interrupt. It then calls `poll`, and
+// does what that says, until it's told to proceed. A waiting caller and an interrupt handler run
+// that same loop, which is why two callers can't trap each other.
+import ./ring { Ring }
+import ./targets { Core, CoreCount, Targets }
+
+// What to run. The layer only carries the two numbers.
+pub data Call { function: Int, argument: Int = 0 }
+
+// Whether the sender waits for its targets to act, or only for the request to be queued.
+pub type Mode = wait | no_wait
+
+// How many calls one core's queue holds.
+pub type QueueSize = Size where it >= 1
+
+// What a core has to do next.
+pub type Next =
+  | run(Core, Call)  // Run this sender's call, and then call `finish`.
+  | wait             // Its own request isn't answered yet. Poll again.
+  | proceed          // Leave the layer, and run tasks.
+
+// Each request to another core counts as one interrupt, which is either sent or saved.
+pub data Counts {
+  interrupts_sent: Int = 0,
+  saved_as_pending: Int = 0,  // The target already had an interrupt coming.
+  saved_as_polling: Int = 0,  // The target was in the layer, and would look at its queue anyway.
+}
+
+pub fn Counts.interrupts_saved(self) -> Int { @saved_as_pending + @saved_as_polling }
+
+type Activity =
+  | running
+  | polling
+  | spinning  // It was told to wait, and nothing has changed for it since.
+  | calling(u16, Mode)
+
+data Entry { call: Call, sender: u16, mode: Mode }
+
+const blank_entry = Entry { call: Call { function: 0 }, sender: 0, mode: :no_wait }
+
+type CoreState {
+  activity: Activity = :running,
+  interrupt: Interrupt = :clear,
+  is_nudged: Bool = false,
+  // How many answers this core still needs before it may proceed.
+  awaited: Size = 0,
+  calls: Ring<Entry>,
+  // The senders that found `calls` full, oldest first. Each one's call is in its own `outgoing`.
+  blocked_senders: Ring<u16>,
+  outgoing: Entry = blank_entry,
+}
+
+// An interrupt is pending from when it's raised until its core takes it.
+type Interrupt = clear | raised | sent
+
+pub type Layer {
+  cores: List<CoreState>,
+  interrupts: Ring<u16>,
+  nudges: Ring<u16>,
+  pub readonly counts: Counts = Counts {},
+}
+
+// Allocates all the memory that the layer will use. Every core starts out running a task.
+pub fn Layer.new(core_count: CoreCount, queue_size: QueueSize) -> Layer {
+  // A core is never in one of these lines twice, so none can overflow.
+  line = Ring<u16>.new(core_count, 0)
+  state = CoreState { calls: Ring.new(queue_size, blank_entry), blocked_senders: line }
+  Layer { cores: List.filled(core_count, state), interrupts: line, nudges: line }
+}
+
+pub fn Layer.core_count(self) -> CoreCount { @cores.size }
+
+// Whether the core is outside the layer, where it runs tasks and may send requests.
+pub fn Layer.is_running(self, core: Core) -> Bool { @cores[core].activity is :running }
+
+// Asks each target to run a call. A full queue loses nothing: the sender waits for room, in either
+// mode, while its other targets go ahead.
+pub fn Layer.call(edit self, sender: Core, targets: Targets, call: Call, mode: Mode = :wait) {
+  require @is_running(sender) and targets.fit(@core_count())
+  claim never allocates
+
+  entry = Entry { call, sender: u16(sender), mode }
+  @enter(sender)
+  @cores[sender].outgoing = entry
+  targets.each(sender, @core_count(), target => {
+    edit state = @cores[target]
+    is_blocked = state.calls.is_full()
+    if is_blocked { state.blocked_senders.push(entry.sender) } else { state.calls.push(entry) }
+    if is_blocked or mode is :wait { @cores[sender].awaited += 1 }
+    if target != sender { @alert(target) }
+  })
+}
+
+// Returns a core that an interrupt has to be delivered to. Collect them all after each request.
+pub fn Layer.next_interrupt(edit self) -> Core? {
+  claim never allocates
+
+  core = try @interrupts.pop()
+  @cores[core].interrupt = :sent
+  Int(core)
+}
+
+// The core takes an interrupt that `next_interrupt` returned, and then has to poll.
+pub fn Layer.take_interrupt(edit self, core: Core) {
+  require @cores[core].interrupt is :sent
+  claim never allocates
+
+  @cores[core].interrupt = :clear
+  @enter(core)
+}
+
+// Returns a core that was told to wait, and for which something has changed. A core that polls in a
+// loop finds that out for itself, so this is only for a simulator that skips the idle polls.
+pub fn Layer.next_nudge(edit self) -> Core? {
+  claim never allocates
+
+  core = try @nudges.pop()
+  @cores[core].is_nudged = false
+  Int(core)
+}
+
+// Says what the core has to do next. It may be called at any time, except in the middle of work.
+pub fn Layer.poll(edit self, core: Core) -> Next {
+  claim never allocates
+
+  edit state = @cores[core]
+  if state.activity is :calling(_, _) { panic("a core has to finish its work before it polls") }
+  if state.calls.pop() is some(entry) {
+    state.activity = :calling(entry.sender, entry.mode)
+    @admit_blocked_call(core)
+    return :run(entry.sender, entry.call)
+  }
+
+  if state.awaited > 0 {
+    state.activity = :spinning
+    return :wait
+  }
+
+  state.activity = :running
+  :proceed
+}
+
+// The core has done the work that `poll` gave it. This answers whoever was waiting for that.
+pub fn Layer.finish(edit self, core: Core) {
+  claim never allocates
+
+  match replace(edit @cores[core].activity, :polling) {
+    :calling(sender, mode) => if mode is :wait { @answer(sender) }
+    :running | :polling | :spinning => panic("the core has no work to finish")
+  }
+}
+
+fn Layer.enter(edit self, core: Core) {
+  edit state = @cores[core]
+  if state.activity is :running { state.activity = :polling }
+}
+
+// A freed entry goes straight to the oldest blocked call, so that no later one can overtake it.
+fn Layer.admit_blocked_call(edit self, core: Core) {
+  sender = @cores[core].blocked_senders.pop() else return
+  entry = @cores[sender].outgoing
+  @cores[core].calls.push(entry)
+  if entry.mode is :no_wait { @answer(sender) }
+}
+
+// Makes sure that a core will look at its queue, by an interrupt only if nothing else will do.
+fn Layer.alert(edit self, core: Core) {
+  edit state = @cores[core]
+  if state.activity is not :running {
+    @counts.saved_as_polling += 1
+    @nudge(core)
+  } else if state.interrupt is not :clear {
+    @counts.saved_as_pending += 1
+  } else {
+    state.interrupt = :raised
+    @interrupts.push(u16(core))
+    @counts.interrupts_sent += 1
+  }
+}
+
+fn Layer.answer(edit self, sender: Core) {
+  @cores[sender].awaited -= 1
+  if @cores[sender].awaited == 0 { @nudge(sender) }
+}
+
+fn Layer.nudge(edit self, core: Core) {
+  edit state = @cores[core]
+  if state.activity is not :spinning { return }
+  state.activity = :polling
+  if not replace(edit state.is_nudged, true) { @nudges.push(u16(core)) }
+}

@@ -1,0 +1,74 @@
+fn job(function: Int) -> Call { Call { function } }
+
+fn Layer.collect_interrupts(edit self) -> List<Core> {
+  var cores = List<Core>()
+  while @next_interrupt() is some(core) { cores.push(core) }
+  cores
+}
+
+// Polls until the core has no work left, and describes all that it was told.
+fn Layer.serve(edit self, core: Core) -> Text {
+  var told = ""
+  loop {
+    match @poll(core) {
+      :run(sender, call) => told.add("run {call.function} from {sender}, ")
+      :wait => return told + "wait"
+      :proceed => return told + "proceed"
+    }
+
+    @finish(core)
+  }
+}
+
+test "a caller waits until its last target has finished" {
+  var layer = Layer.new(3, 4)
+  layer.call(0, :others, job(7))
+  expect layer.collect_interrupts() == [1, 2]
+  expect layer.serve(1) == "run 7 from 0, proceed"
+  expect layer.poll(2) is :run(0, _)
+  expect layer.serve(0) == "wait" and layer.next_nudge() is none
+  layer.finish(2)
+  expect layer.next_nudge() == 0 and layer.serve(0) == "proceed"
+}
+
+test "calls share an interrupt until their target has left the layer" {
+  var layer = Layer.new(4, 4)
+  layer.call(0, :core(3), job(1), :no_wait)
+  layer.call(1, :core(3), job(2))
+  expect layer.collect_interrupts() == [3]
+  layer.take_interrupt(3)
+  layer.call(2, :core(3), job(3))
+  expect layer.serve(3) == "run 1 from 0, run 2 from 1, run 3 from 2, proceed"
+  expect layer.counts == Counts { interrupts_sent: 1, saved_as_pending: 1, saved_as_polling: 1 }
+  expect layer.serve(0) == "proceed"
+  layer.call(0, :core(3), job(4))
+  expect layer.collect_interrupts() == [3]
+}
+
+test "two cores that call each other both get through" {
+  var layer = Layer.new(2, 1)
+  layer.call(0, :core(1), job(1))
+  layer.call(1, :core(0), job(2))
+  expect layer.serve(0) == "run 2 from 1, wait"
+  expect layer.serve(1) == "run 1 from 0, proceed"
+  expect layer.serve(0) == "proceed"
+}
+
+test "a full queue holds its senders back, and lets them in by turns" {
+  var layer = Layer.new(4, 1)
+  for sender in [1, 3, 2] { layer.call(sender, :core(0), job(9), :no_wait) }
+  expect [1, 3, 2].map(core => layer.serve(core)) == ["proceed", "wait", "wait"]
+  expect layer.poll(0) is :run(1, _)
+  expect layer.serve(3) == "proceed" and layer.serve(2) == "wait"
+  layer.finish(0)
+  layer.call(1, :core(0), job(10), :no_wait)
+  expect layer.serve(0) == "run 9 from 3, run 9 from 2, run 10 from 1, proceed"
+}
+
+test "a core calls itself, or nobody, without an interrupt" {
+  var layer = Layer.new(1, 1)
+  layer.call(0, :all, job(1), each(Mode.all))
+  expect layer.serve(0) == "run 1 from 0, proceed"
+  layer.call(0, :others, job(2))
+  expect layer.serve(0) == "proceed" and layer.counts == Counts {}
+}
