@@ -4,6 +4,7 @@
 // A core enters the layer when it sends a request or takes an interrupt. It then calls `poll`, and
 // does what that says, until it's told to proceed. A waiting caller and an interrupt handler run
 // that same loop, which is why two callers can't trap each other.
+import ./flushes { Flush, FlushSet }
 import ./ring { Ring }
 import ./targets { Core, CoreCount, Targets }
 
@@ -19,6 +20,7 @@ pub type QueueSize = Size where it >= 1
 // What a core has to do next.
 pub type Next =
   | run(Core, Call)  // Run this sender's call, and then call `finish`.
+  | flush(FlushSet)  // Do these flushes, and then call `finish`.
   | wait             // Its own request isn't answered yet. Poll again.
   | proceed          // Leave the layer, and run tasks.
 
@@ -27,6 +29,7 @@ pub data Counts {
   interrupts_sent: Int = 0,
   saved_as_pending: Int = 0,  // The target already had an interrupt coming.
   saved_as_polling: Int = 0,  // The target was in the layer, and would look at its queue anyway.
+  flushes_merged: Int = 0,    // How many fewer flushes the targets had to do than were asked for.
 }
 
 pub fn Counts.interrupts_saved(self) -> Int { @saved_as_pending + @saved_as_polling }
@@ -36,6 +39,7 @@ type Activity =
   | polling
   | spinning  // It was told to wait, and nothing has changed for it since.
   | calling(u16, Mode)
+  | flushing(Size)  // This many of `flush_waiters` asked for the flushes that are under way.
 
 data Entry { call: Call, sender: u16, mode: Mode }
 
@@ -51,6 +55,11 @@ type CoreState {
   // The senders that found `calls` full, oldest first. Each one's call is in its own `outgoing`.
   blocked_senders: Ring<u16>,
   outgoing: Entry = blank_entry,
+  // The flushes that it hasn't begun. One that's under way can't stand in for a newer request.
+  flushes: FlushSet = FlushSet.new(),
+  flush_waiters: Ring<u16>,
+  // How many calls are left in the batch that it's serving.
+  batch_calls: Size = 0,
 }
 
 // An interrupt is pending from when it's raised until its core takes it.
@@ -67,7 +76,12 @@ pub type Layer {
 pub fn Layer.new(core_count: CoreCount, queue_size: QueueSize) -> Layer {
   // A core is never in one of these lines twice, so none can overflow.
   line = Ring<u16>.new(core_count, 0)
-  state = CoreState { calls: Ring.new(queue_size, blank_entry), blocked_senders: line }
+  state = CoreState {
+    calls: Ring.new(queue_size, blank_entry),
+    blocked_senders: line,
+    flush_waiters: line,
+  }
+
   Layer { cores: List.filled(core_count, state), interrupts: line, nudges: line }
 }
 
@@ -90,6 +104,27 @@ pub fn Layer.call(edit self, sender: Core, targets: Targets, call: Call, mode: M
     is_blocked = state.calls.is_full()
     if is_blocked { state.blocked_senders.push(entry.sender) } else { state.calls.push(entry) }
     if is_blocked or mode is :wait { @cores[sender].awaited += 1 }
+    if target != sender { @alert(target) }
+  })
+}
+
+// Asks each target to flush. A flush takes no entry, so it never waits for room. It's done before
+// any call that's sent after it, and may be done before earlier ones.
+pub fn Layer.flush(edit self, sender: Core, targets: Targets, flush: Flush, mode: Mode = :wait) {
+  require @is_running(sender) and targets.fit(@core_count())
+  claim never allocates
+
+  @enter(sender)
+  targets.each(sender, @core_count(), target => {
+    edit state = @cores[target]
+    unmerged_size = state.flushes.size + 1
+    state.flushes.add(flush)
+    @counts.flushes_merged += unmerged_size - state.flushes.size
+    if mode is :wait {
+      state.flush_waiters.push(u16(sender))
+      @cores[sender].awaited += 1
+    }
+
     if target != sender { @alert(target) }
   })
 }
@@ -127,8 +162,25 @@ pub fn Layer.poll(edit self, core: Core) -> Next {
   claim never allocates
 
   edit state = @cores[core]
-  if state.activity is :calling(_, _) { panic("a core has to finish its work before it polls") }
-  if state.calls.pop() is some(entry) {
+  if state.activity is :calling(_, _) | :flushing(_) {
+    panic("a core has to finish its work before it polls")
+  }
+
+  // A batch is what's queued when it begins, with the flushes first. Later requests are left for
+  // the next batch, so that a stream of one kind can't starve another.
+  if state.batch_calls == 0 {
+    state.batch_calls = state.calls.size
+    if not state.flushes.is_empty() {
+      state.activity = :flushing(state.flush_waiters.size)
+      flushes = state.flushes
+      state.flushes.clear()
+      return :flush(flushes)
+    }
+  }
+
+  if state.batch_calls > 0 {
+    state.batch_calls -= 1
+    entry = state.calls.pop() else panic("a batch's calls stay queued until they're run")
     state.activity = :calling(entry.sender, entry.mode)
     @admit_blocked_call(core)
     return :run(entry.sender, entry.call)
@@ -149,6 +201,9 @@ pub fn Layer.finish(edit self, core: Core) {
 
   match replace(edit @cores[core].activity, :polling) {
     :calling(sender, mode) => if mode is :wait { @answer(sender) }
+    :flushing(waiters) => for _ in 0..waiters {
+      @answer(@cores[core].flush_waiters.pop() else panic("a waiter stays until it's answered"))
+    }
     :running | :polling | :spinning => panic("the core has no work to finish")
   }
 }

@@ -1,4 +1,11 @@
+import ./flushes { Pages }
+
 fn job(function: Int) -> Call { Call { function } }
+fn pages(start: u64, end: u64) -> Flush { :pages(Pages { space: 1, start, end }) }
+
+fn describe(flush: Flush) -> Text {
+  if flush is :pages(range) { "{range.start}..{range.end}" } else { "{flush}" }
+}
 
 fn Layer.collect_interrupts(edit self) -> List<Core> {
   var cores = List<Core>()
@@ -12,6 +19,7 @@ fn Layer.serve(edit self, core: Core) -> Text {
   loop {
     match @poll(core) {
       :run(sender, call) => told.add("run {call.function} from {sender}, ")
+      :flush(set) => told.add("flush {set.items().map(describe).join(" ")}, ")
       :wait => return told + "wait"
       :proceed => return told + "proceed"
     }
@@ -71,4 +79,34 @@ test "a core calls itself, or nobody, without an interrupt" {
   expect layer.serve(0) == "run 1 from 0, proceed"
   layer.call(0, :others, job(2))
   expect layer.serve(0) == "proceed" and layer.counts == Counts {}
+}
+
+test "one merged flush answers all of its senders" {
+  var layer = Layer.new(3, 1)
+  layer.flush(0, :core(2), pages(0, 4))
+  layer.flush(1, :core(2), pages(4, 8))
+  expect layer.serve(0) == "wait" and layer.serve(1) == "wait"
+  expect layer.serve(2) == "flush 0..8, proceed"
+  expect layer.serve(0) == "proceed" and layer.serve(1) == "proceed"
+  expect layer.counts == Counts { interrupts_sent: 1, saved_as_pending: 1, flushes_merged: 1 }
+}
+
+test "a flush that's under way doesn't answer a later request for the same pages" {
+  var layer = Layer.new(3, 1)
+  layer.flush(0, :core(2), pages(0, 4))
+  expect layer.poll(2) is :flush(_)
+  layer.flush(1, :core(2), pages(0, 4))
+  layer.finish(2)
+  expect layer.serve(0) == "proceed" and layer.serve(1) == "wait"
+  expect layer.serve(2) == "flush 0..4, proceed" and layer.serve(1) == "proceed"
+}
+
+test "a stream of flushes doesn't starve a call" {
+  var layer = Layer.new(3, 1)
+  layer.call(0, :core(2), job(1))
+  layer.flush(1, :core(2), pages(0, 1), :no_wait)
+  expect layer.poll(2) is :flush(_) and layer.serve(1) == "proceed"
+  layer.flush(1, :core(2), pages(5, 6), :no_wait)
+  layer.finish(2)
+  expect layer.serve(2) == "run 1 from 0, flush 5..6, proceed"
 }
