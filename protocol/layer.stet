@@ -1,9 +1,9 @@
 // The call layer. It has no clock and runs nothing itself. Each method is one atomic step by one
 // core, and the caller may interleave the cores' steps in any order.
 //
-// A core enters the layer when it sends a request or takes an interrupt. It then calls `poll`, and
-// does what that says, until it's told to proceed. A waiting caller and an interrupt handler run
-// that same loop, which is why two callers can't trap each other.
+// A core enters the layer when it sends a request, takes an interrupt or wakes. It then calls
+// `poll`, and does what that says, until it's told to proceed. A waiting caller and an interrupt
+// handler run that same loop, which is why two callers can't trap each other.
 import ./flushes { Flush, FlushSet }
 import ./ring { Ring }
 import ./targets { Core, CoreCount, Targets }
@@ -27,15 +27,19 @@ pub type Next =
 // Each request to another core counts as one interrupt, which is either sent or saved.
 pub data Counts {
   interrupts_sent: Int = 0,
-  saved_as_pending: Int = 0,  // The target already had an interrupt coming.
-  saved_as_polling: Int = 0,  // The target was in the layer, and would look at its queue anyway.
-  flushes_merged: Int = 0,    // How many fewer flushes the targets had to do than were asked for.
+  saved_as_pending: Int = 0,   // The target already had an interrupt coming.
+  saved_as_polling: Int = 0,   // The target was in the layer, and would look at its queue anyway.
+  saved_as_deferred: Int = 0,  // The target was left alone, to catch up before its next task.
+  flushes_merged: Int = 0,     // How many fewer flushes the targets had to do than were asked for.
 }
 
-pub fn Counts.interrupts_saved(self) -> Int { @saved_as_pending + @saved_as_polling }
+pub fn Counts.interrupts_saved(self) -> Int {
+  @saved_as_pending + @saved_as_polling + @saved_as_deferred
+}
 
 type Activity =
   | running
+  | asleep
   | polling
   | spinning  // It was told to wait, and nothing has changed for it since.
   | calling(u16, Mode)
@@ -61,6 +65,12 @@ type CoreState {
   // How many calls are left in the batch that it's serving.
   batch_calls: Size = 0,
 }
+
+fn CoreState.has_work(self) -> Bool { not @calls.is_empty() or not @flushes.is_empty() }
+
+// Whether the core is at rest in a way that only `poll` can end, so that it's bound to do its
+// flushes before it runs anything else.
+fn CoreState.is_bound(self) -> Bool { @activity is :asleep }
 
 // An interrupt is pending from when it's raised until its core takes it.
 type Interrupt = clear | raised | sent
@@ -109,7 +119,8 @@ pub fn Layer.call(edit self, sender: Core, targets: Targets, call: Call, mode: M
 }
 
 // Asks each target to flush. A flush takes no entry, so it never waits for room. It's done before
-// any call that's sent after it, and may be done before earlier ones.
+// any call that's sent after it, and may be done before earlier ones. A sleeping target is neither
+// woken nor waited for.
 pub fn Layer.flush(edit self, sender: Core, targets: Targets, flush: Flush, mode: Mode = :wait) {
   require @is_running(sender) and targets.fit(@core_count())
   claim never allocates
@@ -120,6 +131,11 @@ pub fn Layer.flush(edit self, sender: Core, targets: Targets, flush: Flush, mode
     unmerged_size = state.flushes.size + 1
     state.flushes.add(flush)
     @counts.flushes_merged += unmerged_size - state.flushes.size
+    if state.is_bound() {
+      @counts.saved_as_deferred += 1
+      return
+    }
+
     if mode is :wait {
       state.flush_waiters.push(u16(sender))
       @cores[sender].awaited += 1
@@ -127,6 +143,18 @@ pub fn Layer.flush(edit self, sender: Core, targets: Targets, flush: Flush, mode
 
     if target != sender { @alert(target) }
   })
+}
+
+// Puts the core to sleep until it next polls or takes an interrupt. This returns false if it has to
+// poll first, since a sender may be waiting for what it was asked while it was awake.
+pub fn Layer.try_sleep(edit self, core: Core) -> Bool {
+  require @is_running(core)
+  claim never allocates
+
+  edit state = @cores[core]
+  if state.has_work() { return false }
+  state.activity = :asleep
+  true
 }
 
 // Returns a core that an interrupt has to be delivered to. Collect them all after each request.
@@ -204,13 +232,13 @@ pub fn Layer.finish(edit self, core: Core) {
     :flushing(waiters) => for _ in 0..waiters {
       @answer(@cores[core].flush_waiters.pop() else panic("a waiter stays until it's answered"))
     }
-    :running | :polling | :spinning => panic("the core has no work to finish")
+    :running | :asleep | :polling | :spinning => panic("the core has no work to finish")
   }
 }
 
 fn Layer.enter(edit self, core: Core) {
   edit state = @cores[core]
-  if state.activity is :running { state.activity = :polling }
+  if state.activity is :running | :asleep { state.activity = :polling }
 }
 
 // A freed entry goes straight to the oldest blocked call, so that no later one can overtake it.
@@ -224,7 +252,7 @@ fn Layer.admit_blocked_call(edit self, core: Core) {
 // Makes sure that a core will look at its queue, by an interrupt only if nothing else will do.
 fn Layer.alert(edit self, core: Core) {
   edit state = @cores[core]
-  if state.activity is not :running {
+  if state.activity is not :running | :asleep {
     @counts.saved_as_polling += 1
     @nudge(core)
   } else if state.interrupt is not :clear {

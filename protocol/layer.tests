@@ -110,3 +110,39 @@ test "a stream of flushes doesn't starve a call" {
   layer.finish(2)
   expect layer.serve(2) == "run 1 from 0, flush 5..6, proceed"
 }
+
+test "a sleeping core is left alone, and flushes before its next task" {
+  var layer = Layer.new(2, 1)
+  expect layer.try_sleep(1)
+  for page in 0..1000 {
+    layer.flush(0, :others, pages(u64(page), u64(page + 1)))
+    expect layer.serve(0) == "proceed"
+  }
+
+  expect layer.counts == Counts { saved_as_deferred: 1000, flushes_merged: 999 }
+  expect not layer.is_running(1) and layer.serve(1) == "flush 0..1000, proceed"
+}
+
+test "a call wakes a sleeping core, which catches up first" {
+  var layer = Layer.new(2, 1)
+  expect layer.try_sleep(1)
+  layer.flush(0, :others, pages(0, 4))
+  expect layer.serve(0) == "proceed"
+  layer.call(0, :others, job(1))
+  expect layer.collect_interrupts() == [1] and layer.serve(0) == "wait"
+  layer.take_interrupt(1)
+  expect layer.serve(1) == "flush 0..4, run 1 from 0, proceed"
+}
+
+test "a core can't fall asleep on a request" {
+  var layer = Layer.new(2, 1)
+  if each(true, false) {
+    layer.call(0, :others, job(1))
+  } else {
+    layer.flush(0, :others, :everything)
+  }
+
+  expect not layer.try_sleep(1)
+  _ = layer.serve(1)
+  expect layer.try_sleep(1)
+}
