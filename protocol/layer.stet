@@ -22,6 +22,7 @@ pub type Next =
   | run(Core, Call)  // Run this sender's call, and then call `finish`.
   | flush(FlushSet)  // Do these flushes, and then call `finish`.
   | wait             // Its own request isn't answered yet. Poll again.
+  | stand_still      // Another core has asked for a stop. Do nothing but poll again.
   | proceed          // Leave the layer, and run tasks.
 
 // Each request to another core counts as one interrupt, which is either sent or saved.
@@ -42,6 +43,7 @@ type Activity =
   | asleep
   | polling
   | spinning  // It was told to wait, and nothing has changed for it since.
+  | still
   | calling(u16, Mode)
   | flushing(Size)  // This many of `flush_waiters` asked for the flushes that are under way.
 
@@ -64,21 +66,34 @@ type CoreState {
   flush_waiters: Ring<u16>,
   // How many calls are left in the batch that it's serving.
   batch_calls: Size = 0,
+  stop_request: StopRequest = :absent,
 }
 
-fn CoreState.has_work(self) -> Bool { not @calls.is_empty() or not @flushes.is_empty() }
+fn CoreState.has_work(self) -> Bool {
+  not @calls.is_empty() or not @flushes.is_empty() or @stop_request is not :absent
+}
 
 // Whether the core is at rest in a way that only `poll` can end, so that it's bound to do its
 // flushes before it runs anything else.
-fn CoreState.is_bound(self) -> Bool { @activity is :asleep }
+fn CoreState.is_bound(self) -> Bool { @activity is :asleep | :still }
 
 // An interrupt is pending from when it's raised until its core takes it.
 type Interrupt = clear | raised | sent
+
+// A request that this core stand still, which it does at the end of a batch.
+type StopRequest = absent | queued | in_batch
+
+type Stop = absent | gathering(Core) | in_force(Core)
 
 pub type Layer {
   cores: List<CoreState>,
   interrupts: Ring<u16>,
   nudges: Ring<u16>,
+  current_stop: Stop = :absent,
+  // How many cores have been asked to stand still, and haven't yet.
+  stragglers: Size = 0,
+  // The cores whose stops come after the current one, oldest first.
+  stoppers: Ring<u16>,
   pub readonly counts: Counts = Counts {},
 }
 
@@ -92,7 +107,7 @@ pub fn Layer.new(core_count: CoreCount, queue_size: QueueSize) -> Layer {
     flush_waiters: line,
   }
 
-  Layer { cores: List.filled(core_count, state), interrupts: line, nudges: line }
+  Layer { cores: List.filled(core_count, state), interrupts: line, nudges: line, stoppers: line }
 }
 
 pub fn Layer.core_count(self) -> CoreCount { @cores.size }
@@ -100,10 +115,16 @@ pub fn Layer.core_count(self) -> CoreCount { @cores.size }
 // Whether the core is outside the layer, where it runs tasks and may send requests.
 pub fn Layer.is_running(self, core: Core) -> Bool { @cores[core].activity is :running }
 
+// Returns the core whose stop is in force.
+pub fn Layer.stopped_by(self) -> Core? {
+  if @current_stop is :in_force(holder) { holder } else { none }
+}
+
 // Asks each target to run a call. A full queue loses nothing: the sender waits for room, in either
-// mode, while its other targets go ahead.
+// mode, while its other targets go ahead. The holder of a stop can't call, as nobody would answer.
 pub fn Layer.call(edit self, sender: Core, targets: Targets, call: Call, mode: Mode = :wait) {
   require @is_running(sender) and targets.fit(@core_count())
+  require @stopped_by() != sender
   claim never allocates
 
   entry = Entry { call, sender: u16(sender), mode }
@@ -119,8 +140,8 @@ pub fn Layer.call(edit self, sender: Core, targets: Targets, call: Call, mode: M
 }
 
 // Asks each target to flush. A flush takes no entry, so it never waits for room. It's done before
-// any call that's sent after it, and may be done before earlier ones. A sleeping target is neither
-// woken nor waited for.
+// any call that's sent after it, and may be done before earlier ones. A target that's asleep or
+// standing still is neither disturbed nor waited for.
 pub fn Layer.flush(edit self, sender: Core, targets: Targets, flush: Flush, mode: Mode = :wait) {
   require @is_running(sender) and targets.fit(@core_count())
   claim never allocates
@@ -143,6 +164,35 @@ pub fn Layer.flush(edit self, sender: Core, targets: Targets, flush: Flush, mode
 
     if target != sender { @alert(target) }
   })
+}
+
+// Asks every other core to stand still. Stops take turns, in the order that they were asked for.
+// This one is in force from when `poll` tells its sender to proceed, until `release`.
+pub fn Layer.stop(edit self, sender: Core) {
+  require @is_running(sender) and @stopped_by() != sender
+  claim never allocates
+
+  @enter(sender)
+  @cores[sender].awaited += 1  // Its turn counts as an answer.
+  @stoppers.push(u16(sender))
+  if @current_stop is :absent { @begin_next_stop() }
+}
+
+// Ends the stop that's in force. Its holder then has to poll, since another stop may be next.
+pub fn Layer.release(edit self, holder: Core) {
+  require @is_running(holder) and @stopped_by() == holder
+  claim never allocates
+
+  @current_stop = :absent
+  @enter(holder)
+  for core in 0..@core_count() {
+    if @cores[core].activity is :still {
+      @cores[core].activity = :spinning
+      @nudge(core)
+    }
+  }
+
+  @begin_next_stop()
 }
 
 // Puts the core to sleep until it next polls or takes an interrupt. This returns false if it has to
@@ -189,15 +239,18 @@ pub fn Layer.next_nudge(edit self) -> Core? {
 pub fn Layer.poll(edit self, core: Core) -> Next {
   claim never allocates
 
+  @enter(core)
   edit state = @cores[core]
+  if state.activity is :still { return :stand_still }
   if state.activity is :calling(_, _) | :flushing(_) {
     panic("a core has to finish its work before it polls")
   }
 
-  // A batch is what's queued when it begins, with the flushes first. Later requests are left for
-  // the next batch, so that a stream of one kind can't starve another.
-  if state.batch_calls == 0 {
+  // A batch is what's queued when it begins, in the order flushes, calls, stop. Later requests are
+  // left for the next batch, so that a stream of one kind can't starve another.
+  if state.batch_calls == 0 and state.stop_request is not :in_batch {
     state.batch_calls = state.calls.size
+    if state.stop_request is :queued { state.stop_request = :in_batch }
     if not state.flushes.is_empty() {
       state.activity = :flushing(state.flush_waiters.size)
       flushes = state.flushes
@@ -214,11 +267,18 @@ pub fn Layer.poll(edit self, core: Core) -> Next {
     return :run(entry.sender, entry.call)
   }
 
-  if state.awaited > 0 {
+  if state.stop_request is :in_batch {
+    @join_stop(core)
+    return :stand_still
+  }
+
+  is_gathering = @current_stop == :gathering(core)
+  if state.awaited > 0 or (is_gathering and @stragglers > 0) {
     state.activity = :spinning
     return :wait
   }
 
+  if is_gathering { @current_stop = :in_force(core) }
   state.activity = :running
   :proceed
 }
@@ -232,13 +292,44 @@ pub fn Layer.finish(edit self, core: Core) {
     :flushing(waiters) => for _ in 0..waiters {
       @answer(@cores[core].flush_waiters.pop() else panic("a waiter stays until it's answered"))
     }
-    :running | :asleep | :polling | :spinning => panic("the core has no work to finish")
+    :running | :asleep | :polling | :spinning | :still => panic("the core has no work to finish")
   }
 }
 
 fn Layer.enter(edit self, core: Core) {
   edit state = @cores[core]
-  if state.activity is :running | :asleep { state.activity = :polling }
+  if state.activity is :asleep and state.stop_request is :absent and @current_stop is not :absent {
+    state.activity = :still  // The stop has been counting on this core's sleep.
+  } else if state.activity is :running | :asleep {
+    state.activity = :polling
+  }
+}
+
+fn Layer.begin_next_stop(edit self) {
+  sender: Core = @stoppers.pop() else return
+  @current_stop = :gathering(sender)
+  for core in 0..@core_count() {
+    if core == sender { continue }
+
+    // A sleeper with calls is about to wake, and runs them before it stands still.
+    edit state = @cores[core]
+    if state.activity is :asleep and state.calls.is_empty() {
+      @counts.saved_as_deferred += 1
+    } else {
+      state.stop_request = :queued
+      @stragglers += 1
+      @alert(core)
+    }
+  }
+
+  @answer(sender)
+}
+
+fn Layer.join_stop(edit self, core: Core) {
+  @cores[core].stop_request = :absent
+  @cores[core].activity = :still
+  @stragglers -= 1
+  if @stragglers == 0 and @current_stop is :gathering(sender) { @nudge(sender) }
 }
 
 // A freed entry goes straight to the oldest blocked call, so that no later one can overtake it.

@@ -21,6 +21,7 @@ fn Layer.serve(edit self, core: Core) -> Text {
       :run(sender, call) => told.add("run {call.function} from {sender}, ")
       :flush(set) => told.add("flush {set.items().map(describe).join(" ")}, ")
       :wait => return told + "wait"
+      :stand_still => return told + "stand still"
       :proceed => return told + "proceed"
     }
 
@@ -145,4 +146,51 @@ test "a core can't fall asleep on a request" {
   expect not layer.try_sleep(1)
   _ = layer.serve(1)
   expect layer.try_sleep(1)
+}
+
+test "a stop comes into force once the others have done their work and stand still" {
+  var layer = Layer.new(3, 1)
+  layer.call(0, :core(2), job(1), :no_wait)
+  expect layer.serve(0) == "proceed"
+  layer.stop(0)
+  expect not layer.try_sleep(1)
+  expect layer.serve(1) == "stand still" and layer.serve(0) == "wait"
+  expect layer.serve(2) == "run 1 from 0, stand still" and layer.stopped_by() is none
+  expect layer.serve(0) == "proceed" and layer.stopped_by() == 0
+  expect layer.serve(1) == "stand still"
+  layer.release(0)
+  expect [0, 1, 2].all(core => layer.serve(core) == "proceed") and layer.stopped_by() is none
+}
+
+test "stops that are asked for together take turns" {
+  var layer = Layer.new(3, 1)
+  for core in [1, 2, 0] { layer.stop(core) }
+  for holder in [1, 2, 0] {
+    for core in 0..3 {
+      if core != holder { expect layer.serve(core) == "stand still" }
+    }
+
+    expect layer.serve(holder) == "proceed" and layer.stopped_by() == holder
+    layer.release(holder)
+  }
+}
+
+test "a stop leaves a sleeper alone, and holds it if it wakes" {
+  var layer = Layer.new(2, 1)
+  expect layer.try_sleep(1)
+  layer.stop(0)
+  expect layer.serve(0) == "proceed" and layer.collect_interrupts() == []
+  expect layer.serve(1) == "stand still"
+  layer.release(0)
+  expect layer.next_nudge() == 1 and layer.serve(1) == "proceed"
+}
+
+test "a flush that's sent during a stop is done before any other core moves" {
+  var layer = Layer.new(2, 1)
+  layer.stop(0)
+  expect layer.serve(1) == "stand still" and layer.serve(0) == "proceed"
+  layer.flush(0, :all, pages(0, 1))
+  expect layer.serve(0) == "flush 0..1, proceed" and layer.serve(1) == "stand still"
+  layer.release(0)
+  expect layer.serve(1) == "flush 0..1, proceed"
 }
