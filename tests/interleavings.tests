@@ -1,0 +1,88 @@
+import crosscall { Core, Mode }
+import random
+import ./referee { Move, Referee, Request }
+
+// Tries every order of the cores' steps, as each core sends the requests in its plan.
+fn explore(plans: [List<Request>]) {
+  var todo: List<Referee> = [Referee.new(plans.size, 1)], visited = Set<Referee>()
+  while todo.pop() is some(referee) {
+    var moves = referee.due_moves()
+    for core, plan in plans {
+      if not moves.has(:finish(core)) and not moves.has(:poll(core)) {
+        moves.push(:poll_unprompted(core))
+      }
+
+      if plan.get(referee.sent_by(core)) is some(request) and referee.may_send(core, request) {
+        moves.push(:send(core, request))
+      }
+    }
+
+    for move in moves {
+      var next = copy referee
+      next.play(move)
+      next.forget_history()
+      if visited.add(next) { todo.push(next) }
+    }
+  }
+}
+
+fn requests_to(cores: [Core]) -> List<Request> {
+  [
+    :call(cores, :wait),
+    :call(cores, :no_wait),
+    :flush(cores, :wait),
+    :flush(cores, :no_wait),
+    :stop,
+    :sleep,
+  ]
+}
+
+test "the rules hold in every interleaving of two cores with two requests each" {
+  set_time_limit(120s)
+  first = requests_to([1])
+  second = requests_to([0, 1])
+  for a in first {
+    for b in first {
+      for c in second {
+        for d in second { explore([[a, b], [c, d]]) }
+      }
+    }
+  }
+}
+
+test "the rules hold in every interleaving of three cores that all ask each other" {
+  set_time_limit(120s)
+  for a in 0..6 {
+    for b in a..6 {
+      for c in b..6 {
+        explore([[requests_to([1, 2])[a]], [requests_to([0, 2])[b]], [requests_to([0, 1])[c]]])
+      }
+    }
+  }
+}
+
+test "the rules hold on long random runs" (seed: u32) {
+  var rng = random.new(seed)
+  core_count = 1 + rng.below(12)
+  eagerness = rng.float()
+  var referee = Referee.new(core_count, 1 + rng.below(3))
+  for _ in 0..2000 {
+    due = referee.due_moves()
+    core = rng.below(core_count)
+    if rng.chance(eagerness) {
+      var targets = List<Core>()
+      for target in 0..core_count {
+        if rng.chance(0.3) { targets.push(target) }
+      }
+
+      request = rng.choice(requests_to(targets)) else panic("there are requests")
+      if referee.may_send(core, request) { referee.play(:send(core, request)) }
+    } else if rng.chance(0.05) and not due.has(:finish(core)) {
+      referee.play(:poll_unprompted(core))
+    } else if rng.choice(due) is some(move) {
+      referee.play(move)
+    }
+  }
+
+  while rng.choice(referee.due_moves()) is some(move) { referee.play(move) }
+}

@@ -1,0 +1,189 @@
+// Drives a layer one step at a time, and holds it to the rules in NOTES.md. The referee knows only
+// what was asked and what each core was told, and nothing of queues or batches.
+import crosscall { Call, Core, Layer, Mode, Pages, Targets }
+import ../protocol/layer { forget_history }
+
+pub type Request = call(List<Core>, Mode) | flush(List<Core>, Mode) | stop | sleep
+
+pub type Move =
+  | send(Core, Request)
+  | poll_unprompted(Core)  // This is also how a sleeper's own timer wakes it.
+  | poll(Core)
+  | finish(Core)
+  | take_interrupt(Core)
+  | release(Core)
+
+type Doing = task | asleep | polling | waiting | calling | flushing
+
+// A request that one target hasn't finished. Its number counts its sender's requests.
+data Debt {
+  sender: Core,
+  number: Int,
+  is_call: Bool,
+  mode: Mode,
+  is_begun: Bool = false,
+  has_sender_resumed: Bool = false,
+}
+
+data Observed {
+  doing: Doing = :task,
+  has_interrupt: Bool = false,
+  wants_stop: Bool = false,
+  sent: Int = 0,
+  debts: List<Debt> = [],
+}
+
+pub type Referee { layer: Layer, cores: List<Observed>, holder: Core? = none }
+
+pub fn Referee.new(core_count: Int, queue_size: Int) -> Referee {
+  Referee { layer: Layer.new(core_count, queue_size), cores: List.filled(core_count, Observed {}) }
+}
+
+pub fn Referee.forget_history(edit self) { forget_history(edit @layer) }
+pub fn Referee.sent_by(self, core: Core) -> Int { @cores[core].sent }
+
+pub fn Referee.may_send(self, core: Core, request: Request) -> Bool {
+  @cores[core].doing is :task and (@holder != core or request is :flush(_, _))
+}
+
+// The moves that a healthy machine makes sooner or later. The layer can't count on any other.
+pub fn Referee.due_moves(self) -> List<Move> {
+  var moves = List<Move>()
+  for core, seen in @cores {
+    if seen.has_interrupt { moves.push(:take_interrupt(core)) }
+    match seen.doing {
+      :polling => moves.push(:poll(core))
+      :calling | :flushing => moves.push(:finish(core))
+      :task => if @holder == core { moves.push(:release(core)) }
+      :asleep | :waiting => {}
+    }
+  }
+
+  moves
+}
+
+pub fn Referee.play(edit self, move: Move) {
+  match move {
+    :send(core, request) => @send(core, request)
+    :poll(core) | :poll_unprompted(core) => @poll(core)
+    :finish(core) => {
+      @layer.finish(core)
+      @cores[core].debts.retain(debt => not debt.is_begun)
+      @cores[core].doing = :polling
+    }
+    :take_interrupt(core) => {
+      @layer.take_interrupt(core)
+      @cores[core].has_interrupt = false
+      if @cores[core].doing is :task | :asleep { @cores[core].doing = :polling }
+    }
+    :release(core) => {
+      @layer.release(core)
+      @holder = none
+      @cores[core].doing = :polling
+    }
+  }
+
+  while @layer.next_interrupt() is some(core) {
+    expect not @cores[core].has_interrupt  // Rule 6.
+    @cores[core].has_interrupt = true
+  }
+
+  while @layer.next_nudge() is some(core) {
+    if @cores[core].doing is :waiting { @cores[core].doing = :polling }
+  }
+
+  @check_stop()
+  if @due_moves().is_empty() { @check_nothing_is_stuck() }
+}
+
+fn Referee.send(edit self, sender: Core, request: Request) {
+  number = @cores[sender].sent
+  @cores[sender].sent += 1
+  @cores[sender].doing = :polling
+  match request {
+    :call(cores, mode) => {
+      @layer.call(sender, Targets.of(cores), Call { function: number, argument: sender }, mode)
+      for core in cores {
+        @cores[core].debts.push(Debt { sender, number, is_call: true, mode })
+      }
+    }
+    :flush(cores, mode) => {
+      debt = Debt { sender, number, is_call: false, mode }
+      @layer.flush(sender, Targets.of(cores), :pages(debt.pages()), mode)
+      for core in cores { @cores[core].debts.push(debt) }
+    }
+    :stop => {
+      @layer.stop(sender)
+      @cores[sender].wants_stop = true
+    }
+    :sleep => if @layer.try_sleep(sender) { @cores[sender].doing = :asleep }
+  }
+}
+
+// Each flush is of a page of its own, and only some of those are neighbors.
+fn Debt.pages(self) -> Pages {
+  start = u64(@number * 3 / 2)
+  Pages { space: u32(@sender), start, end: start + 1 }
+}
+
+fn Referee.poll(edit self, core: Core) {
+  edit seen = @cores[core]
+  match @layer.poll(core) {
+    :run(sender, call) => {
+      // Rule 2: it's the oldest thing that this sender is owed, so earlier flushes are done too.
+      edit debt = seen.debts.first_where(owed => owed.sender == sender) else panic("not asked for")
+      expect debt.is_call and call == Call { function: debt.number, argument: sender }
+      debt.is_begun = true
+      expect not seen.debts.any(owed => owed.has_sender_resumed)
+      seen.doing = :calling
+    }
+    :flush(flushes) => {
+      for edit debt in seen.debts {
+        if debt.is_call { continue }
+        expect flushes.covers(debt.pages().space, debt.pages().start)  // Rule 3.
+        debt.is_begun = true
+      }
+
+      seen.doing = :flushing
+    }
+    :wait | :stand_still => seen.doing = :waiting
+    :proceed => @resume(core)
+  }
+}
+
+// Rule 1.
+fn Referee.resume(edit self, core: Core) {
+  expect @cores[core].debts.is_empty()
+  @cores[core].doing = :task
+  for edit target in @cores {
+    for edit debt in target.debts {
+      if debt.sender == core and debt.mode is :wait {
+        expect not debt.is_call and target.doing is not :task | :calling
+        debt.has_sender_resumed = true
+      }
+    }
+  }
+
+  if replace(edit @cores[core].wants_stop, false) {
+    expect @holder is none
+    @holder = core
+  }
+}
+
+// Rule 4.
+fn Referee.check_stop(self) {
+  expect @layer.stopped_by() == @holder
+  holder = @holder else return
+  for core, seen in @cores {
+    expect core == holder or seen.doing is not :task | :calling | :flushing
+  }
+}
+
+// Rules 5 and 6.
+fn Referee.check_nothing_is_stuck(self) {
+  expect @holder is none
+  for seen in @cores {
+    expect seen.doing is :task | :asleep
+    expect seen.debts.all(debt => not debt.is_call and seen.doing is :asleep)
+  }
+}
