@@ -5,6 +5,9 @@ pub module
 import ./protocol/flushes
 import ./protocol/layer
 import ./protocol/targets
+import ./simulator/machine
+import ./simulator/report
+import ./simulator/script
 
 pub type QueueSize = layer.QueueSize
 
@@ -22,3 +25,18 @@ pub type Call = layer.Call
 pub type Mode = layer.Mode
 pub type Next = layer.Next
 pub type Counts = layer.Counts
+
+pub type Ticks = script.Ticks
+pub type Step = script.Step
+pub type Script = script.Script
+pub type Costs = script.Costs
+pub type Options = script.Options
+pub type BadScript = script.BadScript
+
+pub type Report = report.Report
+pub type Timing = report.Timing
+
+// Runs one script on each core, in simulated time. The same input always gives the same report.
+pub fn run(scripts: [Script], options: Options = Options {}) -> Report fails BadScript {
+  machine.run(scripts, options)
+}

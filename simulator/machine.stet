@@ -1,0 +1,229 @@
+// Runs scripts on a Layer, in simulated time. The layer decides what each core does, and this
+// module only decides when.
+import ../protocol/flushes { FlushSet }
+import ../protocol/layer { Call, Layer }
+import ../protocol/targets { Core }
+import ./agenda { Agenda }
+import ./report { Report, Timing }
+import ./script { BadScript, Costs, Options, Script, Step, Ticks, validate }
+
+// Runs one script on each core, from time 0 until nothing more can happen.
+pub fn run(scripts: [Script], options: Options) -> Report fails BadScript {
+  validate(scripts)
+  var machine = Machine {
+    scripts,
+    costs: options.costs,
+    layer: Layer.new(scripts.size, options.queue_size),
+    agenda: Agenda.new(2 * scripts.size),
+    cpus: List.filled(scripts.size, Cpu {}),
+  }
+
+  for core in 0..scripts.size { machine.continue_script(core) }
+  while machine.agenda.pop() is some(event) {
+    machine.now = event.time
+    if event.slot < scripts.size {
+      machine.on_timer(event.slot)
+    } else {
+      machine.on_interrupt(event.slot - scripts.size)
+    }
+  }
+
+  machine.into_report()
+}
+
+type Machine {
+  scripts: [Script],
+  costs: Costs,
+  layer: Layer,
+  // Each core has two slots. The first half are for timers, and the rest for interrupts on their
+  // way.
+  agenda: Agenda,
+  cpus: List<Cpu>,
+  now: Ticks = 0,
+}
+
+type Cpu {
+  phase: Phase = :idle,
+  // When the phase began.
+  since: Ticks = 0,
+  // Whether an interrupt has arrived that it hasn't taken.
+  has_interrupt: Bool = false,
+  // What's left of the task that it's running, as of `since`.
+  work_left: Ticks = 0,
+  timings: List<Timing> = [],
+  // For each of its steps, how many targets haven't acted.
+  targets_left: List<u32> = [],
+  // The steps that its next flush will complete, and those that its current one will.
+  queued_flushes: List<StepId> = [],
+  begun_flushes: List<StepId> = [],
+}
+
+type Phase =
+  | idle
+  | working
+  | working_masked
+  | paying  // It's paying one of the Costs, and will then poll.
+  | calling(StepId)
+  | flushing
+  | waiting
+
+data StepId { core: Core, index: Size }
+
+fn Machine.into_report(take self) -> Report {
+  var timings = List<List<Timing>>()
+  for cpu in take @cpus { timings.push(cpu.timings) }
+  Report { timings, counts: @layer.counts, ended: @now }
+}
+
+fn Machine.on_timer(edit self, core: Core) {
+  match @cpus[core].phase {
+    :working | :working_masked => {
+      @cpus[core].work_left = 0
+      @end_step(core)
+      if not @cpus[core].has_interrupt { return @continue_script(core) }
+    }
+    :calling(step) => {
+      @note_target_acted(step)
+      @layer.finish(core)
+    }
+    :flushing => {
+      while @cpus[core].begun_flushes.pop() is some(step) { @note_target_acted(step) }
+      @layer.finish(core)
+    }
+    :paying => {}
+    :idle | :waiting => panic("this phase has no timer")
+  }
+
+  @serve(core)
+}
+
+fn Machine.on_interrupt(edit self, core: Core) {
+  edit cpu = @cpus[core]
+  cpu.has_interrupt = true
+  match cpu.phase {
+    :working => {
+      cpu.work_left -= @now - cpu.since
+      @serve(core)
+    }
+    :idle | :waiting => @serve(core)
+    :working_masked | :paying | :calling(_) | :flushing => {}
+  }
+}
+
+// Starts on the next thing that the layer has for this core.
+fn Machine.serve(edit self, core: Core) {
+  if replace(edit @cpus[core].has_interrupt, false) {
+    @layer.take_interrupt(core)
+    @spend(core, :paying, @costs.entry)
+  } else {
+    match @layer.poll(core) {
+      :run(sender, call) => {
+        @spend(core, :calling(StepId { core: sender, index: call.function }), call.argument)
+      }
+      :flush(flushes) => {
+        edit cpu = @cpus[core]
+        swap(edit cpu.queued_flushes, edit cpu.begun_flushes)
+        @spend(core, :flushing, flush_cost(flushes, @costs))
+      }
+      :wait | :stand_still => @set_phase(core, :waiting)
+      :proceed => @continue_script(core)
+    }
+  }
+
+  @pass_on_nudges()
+}
+
+fn flush_cost(flushes: FlushSet, costs: Costs) -> Ticks {
+  var total: Ticks = 0
+  for flush in flushes.items() {
+    total = later(total, if flush is :pages(_) { costs.flush_pages } else { costs.flush_whole })
+  }
+
+  total
+}
+
+// Goes back to a step that was interrupted, or else on to the next one.
+fn Machine.continue_script(edit self, core: Core) {
+  if @cpus[core].work_left > 0 { return @spend(core, :working, @cpus[core].work_left) }
+
+  @end_step(core)
+  index = @cpus[core].timings.size
+  step = @scripts[core].get(index) else return @set_phase(core, :idle)
+  @begin_step(StepId { core, index }, step)
+}
+
+fn Machine.begin_step(edit self, id: StepId, step: Step) {
+  core = id.core
+  var target_count: u32 = 0
+  match step {
+    :work(ticks) => {
+      @cpus[core].work_left = ticks
+      @spend(core, :working, ticks)
+    }
+    :work_masked(ticks) => @spend(core, :working_masked, ticks)
+    :call(targets, ticks, mode) => {
+      targets.each(core, @cpus.size, _ => { target_count += 1 })
+      @layer.call(core, targets, Call { function: id.index, argument: ticks }, mode)
+      @send_signals(core)
+    }
+    :flush(targets, flush, mode) => {
+      targets.each(core, @cpus.size, target => {
+        target_count += 1
+        @cpus[target].queued_flushes.push(id)
+      })
+
+      @layer.flush(core, targets, flush, mode)
+      @send_signals(core)
+    }
+  }
+
+  @cpus[core].timings.push(Timing { started: @now })
+  @cpus[core].targets_left.push(target_count)
+}
+
+// Records the end of the core's latest step, unless that's been done.
+fn Machine.end_step(edit self, core: Core) {
+  edit cpu = @cpus[core]
+  edit timing = cpu.timings.last() else return
+  if timing.resumed is not none { return }
+  timing.resumed = @now
+  if timing.completed is none and cpu.targets_left.last() == 0 { timing.completed = @now }
+}
+
+fn Machine.note_target_acted(edit self, step: StepId) {
+  edit sender = @cpus[step.core]
+  sender.targets_left[step.index] -= 1
+  if sender.targets_left[step.index] == 0 { sender.timings[step.index].completed = @now }
+}
+
+// The sender pays for the interrupts that its request raised, and then polls.
+fn Machine.send_signals(edit self, sender: Core) {
+  var cost: Ticks = 0
+  while @layer.next_interrupt() is some(target) {
+    cost = later(cost, @costs.send)
+    @agenda.set(@cpus.size + target, later(later(@now, cost), @costs.delivery))
+  }
+
+  @spend(sender, :paying, cost)
+  @pass_on_nudges()
+}
+
+fn Machine.pass_on_nudges(edit self) {
+  while @layer.next_nudge() is some(core) {
+    if @cpus[core].phase is :waiting { @spend(core, :paying, @costs.notice) }
+  }
+}
+
+fn Machine.spend(edit self, core: Core, phase: Phase, ticks: Ticks) {
+  @set_phase(core, phase)
+  @agenda.set(core, later(@now, ticks))
+}
+
+fn Machine.set_phase(edit self, core: Core, phase: Phase) {
+  edit cpu = @cpus[core]
+  cpu.phase = phase
+  cpu.since = @now
+}
+
+// A run never gets to the agenda's `end_of_time`, so that stands exactly for all later times too.
+fn later(time: Ticks, ticks: Ticks) -> Ticks { time.saturating_add(ticks) }

@@ -1,0 +1,19 @@
+// What a run returns.
+import ../protocol/layer { Counts }
+import ./script { Ticks }
+
+pub data Report {
+  // `timings[core][step]`, for each step that began.
+  timings: List<List<Timing>>,
+  counts: Counts,
+  // When the last thing happened.
+  ended: Ticks,
+}
+
+pub data Timing {
+  started: Ticks,
+  // When the core was free to go on with its script.
+  resumed: Ticks? = none,
+  // For a call or a flush, when its last target had acted. For any other step, it's `resumed`.
+  completed: Ticks? = none,
+}

@@ -1,0 +1,50 @@
+// What a run is given: a script for each core, and the machine's costs.
+import ../protocol/flushes { Flush }
+import ../protocol/layer { Mode, QueueSize }
+import ../protocol/targets { Core, CoreCount, Targets, max_cores }
+
+// Simulated time, in any unit. The default costs are roughly a server's, in nanoseconds.
+pub type Ticks = Int where it >= 0
+
+pub type Step =
+  | work(Ticks)                 // Runs a task. The time that interrupts take is added to this.
+  | work_masked(Ticks)          // Runs a task with interrupts off.
+  | call(Targets, Ticks, Mode)  // Asks for a call that takes this long on each target.
+  | flush(Targets, Flush, Mode)
+
+// One core's steps. After the last, the core stays awake and answers requests.
+pub type Script = List<Step>
+
+pub data Costs {
+  send: Ticks = 100,         // To send one interrupt. A core sends them one after another.
+  delivery: Ticks = 500,     // For an interrupt to travel.
+  entry: Ticks = 300,        // To take an interrupt.
+  notice: Ticks = 50,        // For a waiting core to see another core's write.
+  flush_pages: Ticks = 150,  // For each range that's left after merging.
+  flush_whole: Ticks = 600,  // For a whole address space, or for everything.
+}
+
+pub data Options { costs: Costs = Costs {}, queue_size: QueueSize = 16 }
+
+// Why a run was refused. A case about one step has its core, and its index in that core's script.
+pub type BadScript = core_count(Size) | unknown_target(Core, Size)
+
+BadScript is Shown {
+  fn text(self) -> Text {
+    match self {
+      :core_count(count) => "a machine has 1 to {max_cores} cores, but there are {count} scripts"
+      :unknown_target(core, step) => "core {core}, step {step}: the machine has no such target"
+    }
+  }
+}
+
+pub fn validate(scripts: [Script]) fails BadScript {
+  core_count = CoreCount.of(scripts.size) else fail :core_count(scripts.size)
+  for core, script in scripts {
+    for index, step in script {
+      if step is :call(targets, _, _) | :flush(targets, _, _) and not targets.fit(core_count) {
+        fail :unknown_target(core, index)
+      }
+    }
+  }
+}
