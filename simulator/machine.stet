@@ -50,6 +50,7 @@ type Cpu {
   has_interrupt: Bool = false,
   // What's left of the task that it's running, as of `since`.
   work_left: Ticks = 0,
+  asleep_until: Ticks = 0,
   timings: List<Timing> = [],
   // For each of its steps, how many targets haven't acted.
   targets_left: List<u32> = [],
@@ -66,6 +67,8 @@ type Phase =
   | calling(StepId)
   | flushing
   | waiting
+  | asleep
+  | still
 
 data StepId { core: Core, index: Size }
 
@@ -91,7 +94,8 @@ fn Machine.on_timer(edit self, core: Core) {
       @layer.finish(core)
     }
     :paying => {}
-    :idle | :waiting => panic("this phase has no timer")
+    :asleep => return @spend(core, :paying, @costs.wake)
+    :idle | :waiting | :still => panic("this phase has no timer")
   }
 
   @serve(core)
@@ -106,7 +110,8 @@ fn Machine.on_interrupt(edit self, core: Core) {
       @serve(core)
     }
     :idle | :waiting => @serve(core)
-    :working_masked | :paying | :calling(_) | :flushing => {}
+    :asleep => @spend(core, :paying, @costs.wake)
+    :working_masked | :paying | :calling(_) | :flushing | :still => {}
   }
 }
 
@@ -125,7 +130,8 @@ fn Machine.serve(edit self, core: Core) {
         swap(edit cpu.queued_flushes, edit cpu.begun_flushes)
         @spend(core, :flushing, flush_cost(flushes, @costs))
       }
-      :wait | :stand_still => @set_phase(core, :waiting)
+      :wait => @set_phase(core, :waiting)
+      :stand_still => @set_phase(core, :still)
       :proceed => @continue_script(core)
     }
   }
@@ -145,6 +151,7 @@ fn flush_cost(flushes: FlushSet, costs: Costs) -> Ticks {
 // Goes back to a step that was interrupted, or else on to the next one.
 fn Machine.continue_script(edit self, core: Core) {
   if @cpus[core].work_left > 0 { return @spend(core, :working, @cpus[core].work_left) }
+  if @cpus[core].asleep_until > @now { return @go_to_sleep(core) }
 
   @end_step(core)
   index = @cpus[core].timings.size
@@ -175,10 +182,29 @@ fn Machine.begin_step(edit self, id: StepId, step: Step) {
       @layer.flush(core, targets, flush, mode)
       @send_signals(core)
     }
+    :sleep(ticks) => {
+      @cpus[core].asleep_until = later(@now, ticks)
+      @go_to_sleep(core)
+    }
+    :stop => {
+      @layer.stop(core)
+      @send_signals(core)
+    }
+    :release => {
+      @layer.release(core)
+      @send_signals(core)
+    }
   }
 
   @cpus[core].timings.push(Timing { started: @now })
   @cpus[core].targets_left.push(target_count)
+}
+
+// If the layer refuses, the core polls, and `continue_script` then tries again.
+fn Machine.go_to_sleep(edit self, core: Core) {
+  if not @layer.try_sleep(core) { return @spend(core, :paying, 0) }
+  @set_phase(core, :asleep)
+  @agenda.set(core, @cpus[core].asleep_until)
 }
 
 // Records the end of the core's latest step, unless that's been done.
@@ -210,7 +236,7 @@ fn Machine.send_signals(edit self, sender: Core) {
 
 fn Machine.pass_on_nudges(edit self) {
   while @layer.next_nudge() is some(core) {
-    if @cpus[core].phase is :waiting { @spend(core, :paying, @costs.notice) }
+    if @cpus[core].phase is :waiting | :still { @spend(core, :paying, @costs.notice) }
   }
 }
 

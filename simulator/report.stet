@@ -14,6 +14,7 @@ pub data Timing {
   started: Ticks,
   // When the core was free to go on with its script.
   resumed: Ticks? = none,
-  // For a call or a flush, when its last target had acted. For any other step, it's `resumed`.
+  // For a call or a flush, when its last target had acted, even one that slept. For any other step,
+  // it's `resumed`.
   completed: Ticks? = none,
 }

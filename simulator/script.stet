@@ -11,6 +11,10 @@ pub type Step =
   | work_masked(Ticks)          // Runs a task with interrupts off.
   | call(Targets, Ticks, Mode)  // Asks for a call that takes this long on each target.
   | flush(Targets, Flush, Mode)
+  | sleep(Ticks)  // A core that's woken early serves its queue, and goes back to sleep.
+  // Ends when the other cores stand still. Until `:release`, this one may only work and flush.
+  | stop
+  | release
 
 // One core's steps. After the last, the core stays awake and answers requests.
 pub type Script = List<Step>
@@ -19,6 +23,7 @@ pub data Costs {
   send: Ticks = 100,         // To send one interrupt. A core sends them one after another.
   delivery: Ticks = 500,     // For an interrupt to travel.
   entry: Ticks = 300,        // To take an interrupt.
+  wake: Ticks = 2000,        // To come out of sleep.
   notice: Ticks = 50,        // For a waiting core to see another core's write.
   flush_pages: Ticks = 150,  // For each range that's left after merging.
   flush_whole: Ticks = 600,  // For a whole address space, or for everything.
@@ -27,13 +32,19 @@ pub data Costs {
 pub data Options { costs: Costs = Costs {}, queue_size: QueueSize = 16 }
 
 // Why a run was refused. A case about one step has its core, and its index in that core's script.
-pub type BadScript = core_count(Size) | unknown_target(Core, Size)
+pub type BadScript =
+  | core_count(Size)
+  | unknown_target(Core, Size)
+  | not_during_stop(Core, Size)
+  | unpaired_stop(Core, Size)
 
 BadScript is Shown {
   fn text(self) -> Text {
     match self {
       :core_count(count) => "a machine has 1 to {max_cores} cores, but there are {count} scripts"
       :unknown_target(core, step) => "core {core}, step {step}: the machine has no such target"
+      :not_during_stop(core, step) => "core {core}, step {step}: this can't be done during a stop"
+      :unpaired_stop(core, step) => "core {core}, step {step}: a stop needs exactly one release"
     }
   }
 }
@@ -41,10 +52,20 @@ BadScript is Shown {
 pub fn validate(scripts: [Script]) fails BadScript {
   core_count = CoreCount.of(scripts.size) else fail :core_count(scripts.size)
   for core, script in scripts {
+    var open_stop: Size? = none
     for index, step in script {
       if step is :call(targets, _, _) | :flush(targets, _, _) and not targets.fit(core_count) {
         fail :unknown_target(core, index)
       }
+
+      if open_stop is not none and step is :call(_, _, _) | :sleep(_) | :stop {
+        fail :not_during_stop(core, index)
+      }
+
+      if step is :stop { open_stop = index }
+      if step is :release and open_stop.take() is none { fail :unpaired_stop(core, index) }
     }
+
+    if open_stop is some(index) { fail :unpaired_stop(core, index) }
   }
 }

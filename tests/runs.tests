@@ -1,7 +1,15 @@
 // Runs whose times were worked out by hand.
-import crosscall { Costs, Counts, Flush, Options, Pages, Report, Script, Timing }
+import crosscall { Costs, Counts, Flush, Options, Pages, Report, Script, Step, Timing }
 
-const costs = Costs { send: 1, delivery: 10, entry: 3, notice: 2, flush_pages: 5, flush_whole: 20 }
+const costs = Costs {
+  send: 1,
+  delivery: 10,
+  entry: 3,
+  wake: 40,
+  notice: 2,
+  flush_pages: 5,
+  flush_whole: 20,
+}
 
 fn run(scripts: [Script]) -> Report { crosscall.run(scripts, Options { costs, queue_size: 2 }) }
 fn pages(start: u64, end: u64) -> Flush { :pages(Pages { space: 1, start, end }) }
@@ -56,4 +64,39 @@ test "scripts have to fit the machine" {
   expect run(List.filled(65_537, [])) fails :core_count(65_537)
   expect run([[], [:work(1), :call(:core(2), 1, :wait)]]) fails :unknown_target(1, 1)
   expect run([[:flush(:core(1), :everything, :wait)]]) fails :unknown_target(0, 0)
+}
+
+test "a flush's sender resumes at once, though a sleeper completes it much later" {
+  report = run([
+    [:sleep(1000)],
+    [:flush(:others, pages(0, 2), :wait), :flush(:others, pages(2, 4), :wait)],
+  ])
+  expect report.timings[1] == [timing(0, 0, 1045), timing(0, 0, 1045)]
+  expect report.timings[0] == [timing(0, 1045, 1045)]
+  expect report.counts == Counts { saved_as_deferred: 2, flushes_merged: 1 }
+}
+
+test "a call wakes a sleeper, which then sleeps out its time" {
+  report = run([[:sleep(1000)], [:call(:others, 100, :wait)]])
+  expect report.timings == [[timing(0, 1040, 1040)], [timing(0, 156, 1 + 10 + 40 + 3 + 100)]]
+}
+
+test "a stop holds up a task and a waking sleeper until its release" {
+  report = run([[:sleep(20)], [:work(50)], [:stop, :work(100), :release]])
+  expect report.timings[2] == [timing(0, 16, 16), timing(16, 116, 116), timing(116, 116, 116)]
+  expect report.timings[1][0].resumed == 118 + 50 - 11 and report.timings[0][0].resumed == 118
+  expect report.counts == Counts { interrupts_sent: 1, saved_as_deferred: 1 }
+}
+
+test "two stops that are asked for together come one after the other" {
+  report = run(List.filled(2, [:stop, :work(100), :release]))
+  expect report.timings[0][1] == timing(1, 101, 101)
+  expect report.timings[1][1] == timing(106, 206, 206)
+}
+
+test "a script can't leave the machine stopped" {
+  expect run([[:work(1), :stop]]) fails :unpaired_stop(0, 1)
+  expect run([[:stop, :release, :release]]) fails :unpaired_stop(0, 2)
+  step = each(Step.stop, :sleep(1), :call(:all, 1, :no_wait))
+  expect run([[:stop, step, :release]]) fails :not_during_stop(0, 1)
 }
