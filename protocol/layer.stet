@@ -120,6 +120,20 @@ pub fn Layer.stopped_by(self) -> Core? {
   if @current_stop is :in_force(holder) { holder } else { none }
 }
 
+// Whether a request is waiting on this core to act, or a stop on it to release. This is what a
+// watchdog asks. A core that stands still, or that a flush has left asleep, is doing as it should.
+pub fn Layer.owes_answer(self, core: Core) -> Bool {
+  claim never allocates
+
+  state = @cores[core]
+  match state.activity {
+    :still => false
+    :asleep => not state.calls.is_empty()
+    :calling(_, _) | :flushing(_) => true
+    :running | :polling | :spinning => state.has_work() or @stopped_by() == core
+  }
+}
+
 // Asks each target to run a call. A full queue loses nothing: the sender waits for room, in either
 // mode, while its other targets go ahead. The holder of a stop can't call, as nobody would answer.
 pub fn Layer.call(edit self, sender: Core, targets: Targets, call: Call, mode: Mode = :wait) {

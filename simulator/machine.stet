@@ -7,7 +7,7 @@ import ./agenda { Agenda }
 import ./report { Report, Timing }
 import ./script { BadScript, Costs, Options, Script, Step, Ticks, validate }
 
-// Runs one script on each core, from time 0 until nothing more can happen.
+// Runs one script on each core, from time 0 until nothing more can happen, or the deadline.
 pub fn run(scripts: [Script], options: Options) -> Report fails BadScript {
   validate(scripts)
   var machine = Machine {
@@ -20,6 +20,7 @@ pub fn run(scripts: [Script], options: Options) -> Report fails BadScript {
 
   for core in 0..scripts.size { machine.continue_script(core) }
   while machine.agenda.pop() is some(event) {
+    if options.deadline is some(deadline) and event.time > deadline { break }
     machine.now = event.time
     if event.slot < scripts.size {
       machine.on_timer(event.slot)
@@ -69,13 +70,19 @@ type Phase =
   | waiting
   | asleep
   | still
+  | hung
 
 data StepId { core: Core, index: Size }
 
 fn Machine.into_report(take self) -> Report {
+  var unanswered = List<Core>()
+  for core in 0..@cpus.size {
+    if @layer.owes_answer(core) { unanswered.push(core) }
+  }
+
   var timings = List<List<Timing>>()
   for cpu in take @cpus { timings.push(cpu.timings) }
-  Report { timings, counts: @layer.counts, ended: @now }
+  Report { timings, counts: @layer.counts, unanswered, ended: @now }
 }
 
 fn Machine.on_timer(edit self, core: Core) {
@@ -95,7 +102,7 @@ fn Machine.on_timer(edit self, core: Core) {
     }
     :paying => {}
     :asleep => return @spend(core, :paying, @costs.wake)
-    :idle | :waiting | :still => panic("this phase has no timer")
+    :idle | :waiting | :still | :hung => panic("this phase has no timer")
   }
 
   @serve(core)
@@ -111,7 +118,7 @@ fn Machine.on_interrupt(edit self, core: Core) {
     }
     :idle | :waiting => @serve(core)
     :asleep => @spend(core, :paying, @costs.wake)
-    :working_masked | :paying | :calling(_) | :flushing | :still => {}
+    :working_masked | :paying | :calling(_) | :flushing | :still | :hung => {}
   }
 }
 
@@ -194,6 +201,7 @@ fn Machine.begin_step(edit self, id: StepId, step: Step) {
       @layer.release(core)
       @send_signals(core)
     }
+    :hang => @set_phase(core, :hung)
   }
 
   @cpus[core].timings.push(Timing { started: @now })

@@ -1,11 +1,15 @@
 // What a run returns.
 import ../protocol/layer { Counts }
+import ../protocol/targets { Core }
 import ./script { Ticks }
 
 pub data Report {
   // `timings[core][step]`, for each step that began.
   timings: List<List<Timing>>,
   counts: Counts,
+  // The cores that failed to answer a request, or to release a stop. It leaves out those that were
+  // only waiting for them.
+  unanswered: List<Core>,
   // When the last thing happened.
   ended: Ticks,
 }

@@ -12,9 +12,10 @@ pub type Step =
   | call(Targets, Ticks, Mode)  // Asks for a call that takes this long on each target.
   | flush(Targets, Flush, Mode)
   | sleep(Ticks)  // A core that's woken early serves its queue, and goes back to sleep.
-  // Ends when the other cores stand still. Until `:release`, this one may only work and flush.
+  // Ends when the other cores stand still. Until `:release`, this one can't call, sleep or stop.
   | stop
   | release
+  | hang  // Locks up for good, with interrupts off.
 
 // One core's steps. After the last, the core stays awake and answers requests.
 pub type Script = List<Step>
@@ -29,7 +30,13 @@ pub data Costs {
   flush_whole: Ticks = 600,  // For a whole address space, or for everything.
 }
 
-pub data Options { costs: Costs = Costs {}, queue_size: QueueSize = 16 }
+pub data Options {
+  costs: Costs = Costs {},
+  queue_size: QueueSize = 16,
+  // Nothing happens after this time, and a core that then still owes an answer has failed to give
+  // it.
+  deadline: Ticks? = none,
+}
 
 // Why a run was refused. A case about one step has its core, and its index in that core's script.
 pub type BadScript =

@@ -100,3 +100,35 @@ test "a script can't leave the machine stopped" {
   step = each(Step.stop, :sleep(1), :call(:all, 1, :no_wait))
   expect run([[:stop, step, :release]]) fails :not_during_stop(0, 1)
 }
+
+test "a hung core is named, and its caller keeps waiting and serving" {
+  request = each(Step.call(:others, 1, :wait), :flush(:others, :everything, :wait))
+  report = run([[:hang], [request, :work(1)], [:work(500), :call(:core(1), 1, :wait)]])
+  expect report.unanswered == [0] and report.timings[1] == [timing(0, none, none)]
+  expect report.timings[2][1].resumed is not none
+}
+
+test "a hung core is named even if nobody waits for it, but not if nobody asked it" {
+  report = run([[:hang], [:hang], [:call(:core(1), 1, :no_wait)]])
+  expect report.unanswered == [1] and report.timings[2] == [timing(0, 1, none)]
+}
+
+test "a stop that a hung core never joins doesn't come into force" {
+  report = run([[:hang], [:work(50)], [:stop, :work(1), :release]])
+  expect report.unanswered == [0] and report.timings[2] == [timing(0, none, none)]
+}
+
+test "a core that hangs during its own stop is named, and not those that it holds" {
+  report = run([[], [:stop, :flush(:others, :everything, :wait), :hang, :release]])
+  expect report.unanswered == [1]
+}
+
+test "a deadline names a slow core, but not one that was left asleep" {
+  scripts: List<Script> = [
+    [:work_masked(100)],
+    [:sleep(999)],
+    [:flush(:others, pages(0, 1), :wait)],
+  ]
+  expect crosscall.run(scripts, Options { costs, deadline: 107 }).unanswered == [0]
+  expect crosscall.run(scripts, Options { costs, deadline: 108 }).unanswered == []
+}
