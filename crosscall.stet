@@ -35,6 +35,9 @@ pub type BadScript = script.BadScript
 
 pub type Report = report.Report
 pub type Timing = report.Timing
+pub type Span = report.Span
+pub type Phase = report.Phase
+pub type StepId = report.StepId
 
 // Runs one script on each core, in simulated time. The same input always gives the same report.
 pub fn run(scripts: [Script], options: Options = Options {}) -> Report fails BadScript {

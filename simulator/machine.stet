@@ -4,7 +4,7 @@ import ../protocol/flushes { FlushSet }
 import ../protocol/layer { Call, Layer }
 import ../protocol/targets { Core }
 import ./agenda { Agenda }
-import ./report { Report, Timing }
+import ./report { Phase, Report, Span, StepId, Timing }
 import ./script { BadScript, Costs, Options, Script, Step, Ticks, validate }
 
 // Runs one script on each core, from time 0 until nothing more can happen, or the deadline.
@@ -16,6 +16,7 @@ pub fn run(scripts: [Script], options: Options) -> Report fails BadScript {
     layer: Layer.new(scripts.size, options.queue_size),
     agenda: Agenda.new(2 * scripts.size),
     cpus: List.filled(scripts.size, Cpu {}),
+    keeps_timeline: options.keeps_timeline,
   }
 
   for core in 0..scripts.size { machine.continue_script(core) }
@@ -41,6 +42,8 @@ type Machine {
   agenda: Agenda,
   cpus: List<Cpu>,
   now: Ticks = 0,
+  keeps_timeline: Bool,
+  timeline: List<Span> = [],
 }
 
 type Cpu {
@@ -60,29 +63,16 @@ type Cpu {
   begun_flushes: List<StepId> = [],
 }
 
-type Phase =
-  | idle
-  | working
-  | working_masked
-  | paying  // It's paying one of the Costs, and will then poll.
-  | calling(StepId)
-  | flushing
-  | waiting
-  | asleep
-  | still
-  | hung
-
-data StepId { core: Core, index: Size }
-
 fn Machine.into_report(take self) -> Report {
   var unanswered = List<Core>()
   for core in 0..@cpus.size {
+    @end_span(core)
     if @layer.owes_answer(core) { unanswered.push(core) }
   }
 
   var timings = List<List<Timing>>()
   for cpu in take @cpus { timings.push(cpu.timings) }
-  Report { timings, counts: @layer.counts, unanswered, ended: @now }
+  Report { timings, counts: @layer.counts, unanswered, ended: @now, timeline: @timeline }
 }
 
 fn Machine.on_timer(edit self, core: Core) {
@@ -100,8 +90,8 @@ fn Machine.on_timer(edit self, core: Core) {
       while @cpus[core].begun_flushes.pop() is some(step) { @note_target_acted(step) }
       @layer.finish(core)
     }
-    :paying => {}
-    :asleep => return @spend(core, :paying, @costs.wake)
+    :overhead => {}
+    :asleep => return @spend(core, :overhead, @costs.wake)
     :idle | :waiting | :still | :hung => panic("this phase has no timer")
   }
 
@@ -117,8 +107,8 @@ fn Machine.on_interrupt(edit self, core: Core) {
       @serve(core)
     }
     :idle | :waiting => @serve(core)
-    :asleep => @spend(core, :paying, @costs.wake)
-    :working_masked | :paying | :calling(_) | :flushing | :still | :hung => {}
+    :asleep => @spend(core, :overhead, @costs.wake)
+    :working_masked | :overhead | :calling(_) | :flushing | :still | :hung => {}
   }
 }
 
@@ -126,7 +116,7 @@ fn Machine.on_interrupt(edit self, core: Core) {
 fn Machine.serve(edit self, core: Core) {
   if replace(edit @cpus[core].has_interrupt, false) {
     @layer.take_interrupt(core)
-    @spend(core, :paying, @costs.entry)
+    @spend(core, :overhead, @costs.entry)
   } else {
     match @layer.poll(core) {
       :run(sender, call) => {
@@ -210,7 +200,7 @@ fn Machine.begin_step(edit self, id: StepId, step: Step) {
 
 // If the layer refuses, the core polls, and `continue_script` then tries again.
 fn Machine.go_to_sleep(edit self, core: Core) {
-  if not @layer.try_sleep(core) { return @spend(core, :paying, 0) }
+  if not @layer.try_sleep(core) { return @spend(core, :overhead, 0) }
   @set_phase(core, :asleep)
   @agenda.set(core, @cpus[core].asleep_until)
 }
@@ -238,13 +228,13 @@ fn Machine.send_signals(edit self, sender: Core) {
     @agenda.set(@cpus.size + target, later(later(@now, cost), @costs.delivery))
   }
 
-  @spend(sender, :paying, cost)
+  @spend(sender, :overhead, cost)
   @pass_on_nudges()
 }
 
 fn Machine.pass_on_nudges(edit self) {
   while @layer.next_nudge() is some(core) {
-    if @cpus[core].phase is :waiting | :still { @spend(core, :paying, @costs.notice) }
+    if @cpus[core].phase is :waiting | :still { @spend(core, :overhead, @costs.notice) }
   }
 }
 
@@ -254,9 +244,17 @@ fn Machine.spend(edit self, core: Core, phase: Phase, ticks: Ticks) {
 }
 
 fn Machine.set_phase(edit self, core: Core, phase: Phase) {
+  @end_span(core)
   edit cpu = @cpus[core]
   cpu.phase = phase
   cpu.since = @now
+}
+
+// A span that took no time is left out, unless it answered a request.
+fn Machine.end_span(edit self, core: Core) {
+  if not @keeps_timeline { return }
+  span = Span { core, start: @cpus[core].since, end: @now, phase: @cpus[core].phase }
+  if span.start < span.end or span.phase is :calling(_) | :flushing { @timeline.push(span) }
 }
 
 // A run never gets to the agenda's `end_of_time`, so that stands exactly for all later times too.

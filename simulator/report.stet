@@ -12,6 +12,8 @@ pub data Report {
   unanswered: List<Core>,
   // When the last thing happened.
   ended: Ticks,
+  // If the options ask for it, what each core did from time 0 to `ended`, in the order of the ends.
+  timeline: List<Span>,
 }
 
 pub data Timing {
@@ -22,3 +24,19 @@ pub data Timing {
   // it's `resumed`.
   completed: Ticks? = none,
 }
+
+pub data Span { core: Core, start: Ticks, end: Ticks, phase: Phase }
+
+pub type Phase =
+  | idle  // Its script has ended.
+  | working
+  | working_masked
+  | overhead         // It's sending or taking an interrupt, waking, or noticing a write.
+  | calling(StepId)  // It's running the call that this step sent.
+  | flushing
+  | waiting
+  | asleep
+  | still
+  | hung
+
+pub data StepId { core: Core, index: Size }

@@ -36,6 +36,7 @@ pub data Options {
   // Nothing happens after this time, and a core that then still owes an answer has failed to give
   // it.
   deadline: Ticks? = none,
+  keeps_timeline: Bool = false,
 }
 
 // Why a run was refused. A case about one step has its core, and its index in that core's script.

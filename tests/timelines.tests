@@ -1,0 +1,183 @@
+// Runs random scripts at random costs, and checks the report against the timeline and the rules.
+import crosscall { Core, Costs, Mode, Options, Pages, Report, Script, Span, Step, StepId, Targets }
+import random { Rng }
+
+// Small numbers make for many ties, and for steps that take no time.
+fn random_run(seed: u32, hang_chance: F64) -> (List<Script>, Report) {
+  var rng = random.new(seed), scripts = List<Script>()
+  core_count = 1 + rng.below(6)
+  for _ in 0..core_count {
+    var script = Script()
+    for _ in 0..rng.below(12) { script.append(random_steps(edit rng, core_count)) }
+    if rng.chance(hang_chance) { script.insert(rng.below(script.size + 1), :hang) }
+    scripts.push(script)
+  }
+
+  costs = Costs {
+    send: rng.below(3),
+    delivery: rng.below(20),
+    entry: rng.below(3),
+    wake: rng.below(9),
+    notice: rng.below(3),
+    flush_pages: rng.below(3),
+  }
+
+  options = Options { costs, queue_size: 1 + rng.below(3), keeps_timeline: true }
+  report = crosscall.run(scripts, options)
+  (scripts, report)
+}
+
+fn random_steps(edit rng: Rng, core_count: Int) -> List<Step> {
+  pair = Targets.of([rng.below(core_count), rng.below(core_count)])
+  targets = [pair, :core(rng.below(core_count)), :others, :all][rng.below(4)]
+  mode = Mode.all[rng.below(2)]
+  flush = Step.flush(targets, :pages(Pages { space: u32(rng.below(12)), start: 0, end: 1 }), mode)
+  match rng.below(9) {
+    0 => [:work(rng.below(30))]
+    1 => [:work_masked(rng.below(30))]
+    2 => [:sleep(rng.below(90))]
+    3 => [:stop, :work(rng.below(30)), flush, :release]
+    4 | 5 => [flush]
+    else => [:call(targets, rng.below(5), mode)]
+  }
+}
+
+fn is_target(targets: Targets, sender: Core, core: Core) -> Bool {
+  match targets {
+    :core(only) => core == only
+    :set(set) => set.has(core)
+    :others => core != sender
+    :all => true
+  }
+}
+
+fn spans_of(report: Report, core: Core) -> List<Span> {
+  report.timeline.filter(span => span.core == core)
+}
+
+fn is_hung(scripts: [Script], report: Report, core: Core) -> Bool {
+  scripts[core][..report.timings[core].size].last() is some(:hang)
+}
+
+test "on a healthy machine every step completes, and all time is accounted for" (seed: u32) {
+  (scripts, report) = random_run(seed, 0.0)
+  expect report.unanswered == []
+  var requests = 0
+  for core, script in scripts {
+    expect report.timings[core].size == script.size
+    expect report.timings[core].all(step => step.resumed is not none and step.completed is not none)
+    var work = 0
+    for index, step in script {
+      timing = report.timings[core][index]
+      match step {
+        :work(ticks) | :work_masked(ticks) => work += ticks
+        :sleep(ticks) => expect timing.resumed is some(woke) and woke >= timing.started + ticks
+        :stop => requests += scripts.size - 1
+        :call(targets, _, _) | :flush(targets, _, _) => for other in 0..scripts.size {
+          requests += Int(other != core and is_target(targets, core, other))
+        }
+        :release | :hang => {}
+      }
+    }
+
+    spans = spans_of(report, core)
+    tasks = spans.filter(span => span.phase is :working | :working_masked)
+    expect spans.sum(span => span.end - span.start) == report.ended
+    expect tasks.sum(span => span.end - span.start) == work
+  }
+
+  expect report.counts.interrupts_sent + report.counts.interrupts_saved() == requests
+}
+
+test "each request's times agree with what its targets did" (seed: u32) {
+  (scripts, report) = random_run(seed, each(0.0, 0.2))
+  for core, timings in report.timings {
+    for index in 0..timings.size {
+      id = StepId { core, index }
+      match scripts[core][index] {
+        :call(targets, ticks, mode) => check_call(report, id, targets, ticks, mode)
+        :flush(targets, _, mode) => check_flush(report, id, targets, mode)
+        :stop => check_stop(report, id, scripts[core])
+        else => {}
+      }
+    }
+  }
+}
+
+fn check_call(report: Report, id: StepId, targets: Targets, ticks: Int, mode: Mode) {
+  timing = report.timings[id.core][id.index]
+  var last_end: Int? = timing.started
+  for core in 0..report.timings.size {
+    spans = spans_of(report, core)
+    runs = spans.count(span => span.phase == :calling(id))
+    expect runs <= Int(is_target(targets, id.core, core))
+    if spans.find_where(span => span.phase == :calling(id)) is some(at) {
+      expect spans[at].start >= timing.started and spans[at].end == spans[at].start + ticks
+      for span in spans[..at] {
+        if span.phase is :calling(other) and other.core == id.core { expect other.index < id.index }
+      }
+
+      last_end = last_end.map(end => max(end, spans[at].end))
+    } else if is_target(targets, id.core, core) {
+      last_end = none
+    }
+  }
+
+  expect timing.completed == last_end
+  if mode is :wait and timing.resumed is some(resumed) {
+    expect last_end is some(end) and end <= resumed
+  }
+}
+
+fn check_flush(report: Report, id: StepId, targets: Targets, mode: Mode) {
+  timing = report.timings[id.core][id.index]
+  for core in 0..report.timings.size {
+    if not is_target(targets, id.core, core) { continue }
+    spans = spans_of(report, core)
+    flush = spans.find_where(span => span.phase is :flushing and span.start >= timing.started)
+    if timing.completed is some(completed) {
+      expect flush is some(at) and spans[at].end <= completed
+    }
+
+    if mode is :wait and timing.resumed is some(resumed) {
+      for span in spans[..flush else spans.size] {
+        expect span.end <= resumed or span.phase is not :working | :working_masked | :calling(_)
+      }
+    }
+  }
+}
+
+fn check_stop(report: Report, id: StepId, script: Script) {
+  start = report.timings[id.core][id.index].resumed else return
+  steps = script[id.index..].find_where(step => step is :release) else panic("stops are paired")
+  end = report.timings[id.core].get(id.index + steps)?.started else report.ended
+  for span in report.timeline {
+    if span.core != id.core and span.start < end and span.end > start {
+      expect span.phase is :still | :asleep | :overhead
+    }
+  }
+}
+
+test "a step that never completes has a hung core to blame, and no other is named" (seed: u32) {
+  (scripts, report) = random_run(seed, 0.3)
+  expect report.unanswered.all(core => is_hung(scripts, report, core))
+  for core, timings in report.timings {
+    for index, timing in timings {
+      step = scripts[core][index]
+      expect timing.completed is not none or step is :hang or not report.unanswered.is_empty()
+      for other in 0..scripts.size {
+        if not is_hung(scripts, report, other) { continue }
+        was_asked = match step {
+          :call(targets, _, _) | :flush(targets, _, _) => is_target(targets, core, other)
+          else => step is :stop and timing.resumed is not none
+        }
+
+        if was_asked
+            and report.timings[other].last() is some(hang)
+            and hang.started < timing.started {
+          expect report.unanswered.has(other) and timing.completed is none
+        }
+      }
+    }
+  }
+}
