@@ -137,7 +137,7 @@ pub fn Layer.owes_answer(self, core: Core) -> Bool {
 // Asks each target to run a call. A full queue loses nothing: the sender waits for room, in either
 // mode, while its other targets go ahead. The holder of a stop can't call, as nobody would answer.
 pub fn Layer.call(edit self, sender: Core, targets: Targets, call: Call, mode: Mode = :wait) {
-  require @is_running(sender) and targets.fit(@core_count())
+  require @is_running(sender)
   require @stopped_by() != sender
   claim never allocates
 
@@ -157,7 +157,7 @@ pub fn Layer.call(edit self, sender: Core, targets: Targets, call: Call, mode: M
 // any call that's sent after it, and may be done before earlier ones. A target that's asleep or
 // standing still is neither disturbed nor waited for.
 pub fn Layer.flush(edit self, sender: Core, targets: Targets, flush: Flush, mode: Mode = :wait) {
-  require @is_running(sender) and targets.fit(@core_count())
+  require @is_running(sender)
   claim never allocates
 
   @enter(sender)

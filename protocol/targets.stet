@@ -28,8 +28,6 @@ pub fn Targets.fit(self, core_count: CoreCount) -> Bool {
 
 // Visits each target once, in rising order.
 pub fn Targets.each(self, sender: Core, core_count: CoreCount, visit: fn(Core)) {
-  require @fit(core_count)
-
   match self {
     :core(core) => visit(core)
     :set(set) => for core in set.iter() { visit(core) }
