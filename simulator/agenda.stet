@@ -7,31 +7,36 @@ pub const end_of_time = Int.max_value()
 
 pub data Event { time: Int, slot: Size }
 
-pub type Agenda { nodes: List<Event> }
+pub type Agenda {
+  // A node has its time above its slot, so that one comparison orders two events without a branch.
+  nodes: List<i128>,
+  // The slot that was last popped is usually set again at once, so it's emptied only if it wasn't.
+  popped: Size? = none,
+}
+
+fn node(slot: Size, time: Int) -> i128 { (i128(time) << 64) | i128(slot) }
 
 pub fn Agenda.new(slot_count: Size) -> Agenda {
-  var leaves = 1
-  while leaves < slot_count { leaves *= 2 }
-  Agenda { nodes: List.filled(2 * leaves, Event { time: end_of_time, slot: 0 }) }
+  Agenda { nodes: List.filled(2 * slot_count, node(0, end_of_time)) }
 }
 
 // Sets the slot's event, in place of any that it had.
 pub fn Agenda.set(edit self, slot: Size, time: Int) {
-  var at = @nodes.size / 2 + slot
-  @nodes[at] = Event { time, slot }
+  if @popped == slot { @popped = none }
+  var at = @nodes.size / 2 + slot, winner = node(slot, time)
+  @nodes[at] = winner
   while at > 1 {
-    left = at & ~1
-    winner = @nodes[left + Int(@nodes[left + 1].time < @nodes[left].time)]
+    winner = min(winner, @nodes[at ^ 1])
     at >>= 1
-    if @nodes[at] == winner { return }
     @nodes[at] = winner
   }
 }
 
 // Removes the earliest event. The lowest slot wins a tie.
 pub fn Agenda.pop(edit self) -> Event? {
-  first = @nodes[1]
+  if @popped is some(slot) { @set(slot, end_of_time) }
+  first = Event { time: Int(@nodes[1] >> 64), slot: Int.wrap(@nodes[1]) }
   if first.time == end_of_time { return none }
-  @set(first.slot, end_of_time)
+  @popped = first.slot
   first
 }
