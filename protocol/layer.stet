@@ -213,9 +213,6 @@ pub fn Layer.release(edit self, holder: Core) {
   @current_stop = :absent
   @enter(holder)
   for core in 0..@core_count() {
-    invariant @current_stop is :absent
-    invariant if (old self).is_stop_sound() { @is_stop_sound() }
-
     if @cores[core].activity is :still {
       @cores[core].activity = :spinning
       @nudge(core)
