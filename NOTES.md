@@ -16,3 +16,21 @@
 5. Cores that keep answering never trap each other, however full their queues are.
 6. No core is sent an interrupt while it has one pending, and no request is stranded for want of one.
 7. A run names every core that failed to answer, and none that was only kept waiting by it.
+
+## Other rules
+- A full queue makes its sender wait for room, even with `:no_wait`. Senders get room in the order
+  that they asked.
+- A flush is done before any call that's sent after it, and may overtake earlier calls.
+- A core keeps eight separate flushes. A ninth is widened to its address space if that frees a slot,
+  and otherwise to everything.
+- A core may be its own target. That takes no interrupt, and isn't counted as one saved.
+- A call that's running can't send requests of its own.
+- Stops are granted in the order that they were asked for. Calls that were already queued when a
+  stop's turn came run before it's in force.
+- A stop doesn't wake a sleeping core. Its holder can't call, sleep or stop again.
+- A flush to a core that's standing still is deferred, as it is for a sleeper.
+- A hung core that nobody asked anything isn't named. One that hangs while it holds a stop is.
+- At a deadline, every core that still owes an answer or a release is named, however recently it was
+  asked.
+- Within one tick, cores act from the lowest number up, and then interrupts arrive.
+- A step that would end at or after the largest Int never ends.
