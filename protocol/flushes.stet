@@ -58,6 +58,8 @@ pub fn FlushSet.is_empty(self) -> Bool { @size == 0 }
 pub fn FlushSet.clear(edit self) { @size = 0 }
 
 pub fn FlushSet.covers(self, space: Space, page: u64) -> Bool {
+  claim result == @items().any(flush => flush.covers(space, page))
+
   any i in 0..@size { @slots[i].covers(space, page) }
 }
 

@@ -6,6 +6,12 @@ fn after_adding(flushes: [Flush]) -> List<Flush> {
   copy set.items()
 }
 
+test "a flush covers its own pages and no others" {
+  expect [u64(1), 2, 3, 4].filter(page => pages(1, 2, 4).covers(1, page)) == [2, 3]
+  expect not pages(1, 2, 4).covers(2, 2) and not Flush.space(1).covers(2, 2)
+  expect Flush.space(1).covers(1, u64.max_value()) and Flush.everything.covers(2, 2)
+}
+
 test merged {
   pages(1, 0, 4), pages(1, 2, 6) => pages(1, 0, 6)
   pages(1, 4, 6), pages(1, 0, 4) => pages(1, 0, 6)

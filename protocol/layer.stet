@@ -100,6 +100,11 @@ pub type Layer {
     if (old self).is_stop_sound() { @is_stop_sound() }
   }
 
+  // Only a release ends a stop, so no other can take its place.
+  claim every pub method except [release] {
+    if (old self).stopped_by() is some(holder) { @stopped_by() == holder }
+  }
+
 // Allocates all the memory that the layer will use. Every core starts out running a task.
 pub fn Layer.new(core_count: CoreCount, queue_size: QueueSize) -> Layer {
   claim result.is_stop_sound()
@@ -274,7 +279,7 @@ pub fn Layer.poll(edit self, core: Core) -> Next {
   }
 
   claim if (old self).is_stop_sound() and (old self).stopped_by() is some(holder) {
-    @stopped_by() == holder and (core == holder or result is :stand_still)
+    core == holder or result is :stand_still
   }
 
   @enter(core)
