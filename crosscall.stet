@@ -9,11 +9,8 @@ import ./simulator/machine
 import ./simulator/report
 import ./simulator/script
 
-pub type QueueSize = layer.QueueSize
-
-pub type CoreCount = targets.CoreCount
-
 pub type Core = targets.Core
+pub type CoreCount = targets.CoreCount
 pub type Targets = targets.Targets
 
 pub type Flush = flushes.Flush
@@ -21,6 +18,7 @@ pub type FlushSet = flushes.FlushSet
 pub type Pages = flushes.Pages
 
 pub type Layer = layer.Layer
+pub type QueueSize = layer.QueueSize
 pub type Call = layer.Call
 pub type Mode = layer.Mode
 pub type Next = layer.Next
