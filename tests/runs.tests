@@ -1,5 +1,5 @@
 // Runs whose times were worked out by hand.
-import crosscall { Costs, Counts, Flush, Options, Pages, Report, Script, Step, Timing }
+import crosscall { BadScript, Costs, Counts, Flush, Options, Pages, Report, Script, Step, Timing }
 
 const costs = Costs {
   send: 1,
@@ -132,3 +132,13 @@ test "a deadline names a slow core, but not one that was left asleep" {
   expect crosscall.run(scripts, Options { costs, deadline: 107 }).unanswered == [0]
   expect crosscall.run(scripts, Options { costs, deadline: 108 }).unanswered == []
 }
+
+test "200 cores that all ask each other at once get through" {
+  script: Script = [:call(:all, 1, :no_wait), :flush(:all, pages(0, 1), :wait), :stop, :release]
+  report = run(List.filled(200, script))
+  expect report.unanswered == []
+  expect report.timings.all(steps => steps.count(step => step.completed is not none) == script.size)
+  expect report.counts.interrupts_sent + report.counts.interrupts_saved() == 3 * 200 * 199
+}
+
+expect "{BadScript.unknown_target(1, 4)}" == "core 1, step 4: the machine has no such target"
