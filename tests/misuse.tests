@@ -1,0 +1,124 @@
+// Tries each of the layer's methods on a core in each state, and sees which of them panic.
+import crosscall { Call, Core, Layer, Targets }
+import sim
+import tasks
+
+type Method = call | flush | stop | release | try_sleep | take_interrupt | poll | finish
+
+type Situation =
+  | running
+  | interrupt_raised  // The host hasn't collected it yet.
+  | interrupt_sent
+  | interrupt_taken
+  | asleep
+  | sent_unpolled
+  | waiting
+  | calling
+  | flushing
+  | finished_unpolled
+  | gathering_stop
+  | holding_stop
+  | holding_stop_unpolled
+  | still
+
+const job = Call { function: 1 }
+
+fn panics(layer: Layer, act: concurrent fn(edit Layer)) -> Bool {
+  sim.allow_panics(1)
+  tasks.isolated(() => {
+    var scratch = copy layer
+    act(edit scratch)
+  }) catch _ {
+    return true
+  }
+
+  false
+}
+
+fn invoke(edit layer: Layer, method: Method, core: Core) {
+  match method {
+    :call => layer.call(core, :others, job)
+    :flush => layer.flush(core, :others, :everything)
+    :stop => layer.stop(core)
+    :release => layer.release(core)
+    :try_sleep => _ = layer.try_sleep(core)
+    :take_interrupt => layer.take_interrupt(core)
+    :poll => _ = layer.poll(core)
+    :finish => layer.finish(core)
+  }
+}
+
+// Returns a layer of two cores, with core 0 in this situation.
+fn layer_with(situation: Situation) -> Layer {
+  var layer = Layer.new(2, 1)
+  match situation {
+    :running => {}
+    :interrupt_raised | :interrupt_sent | :interrupt_taken => {
+      layer.call(1, :core(0), job)
+      if situation is not :interrupt_raised { expect layer.next_interrupt() == 0 }
+      if situation is :interrupt_taken { layer.take_interrupt(0) }
+    }
+    :asleep => expect layer.try_sleep(0)
+    :sent_unpolled | :waiting => {
+      layer.call(0, :core(1), job)
+      if situation is :waiting { expect layer.poll(0) is :wait }
+    }
+    :calling | :finished_unpolled => {
+      layer.call(1, :core(0), job)
+      expect layer.poll(0) is :run(1, _)
+      if situation is :finished_unpolled { layer.finish(0) }
+    }
+    :flushing => {
+      layer.flush(1, :core(0), :everything)
+      expect layer.poll(0) is :flush(_)
+    }
+    :gathering_stop => {
+      layer.stop(0)
+      expect layer.poll(0) is :wait
+    }
+    :holding_stop | :holding_stop_unpolled => {
+      layer.stop(0)
+      expect layer.poll(1) is :stand_still and layer.poll(0) is :proceed
+      if situation is :holding_stop_unpolled { layer.flush(0, :others, :everything) }
+    }
+    :still => {
+      layer.stop(1)
+      expect layer.poll(0) is :stand_still and layer.poll(1) is :proceed
+    }
+  }
+
+  layer
+}
+
+fn allowed_methods(situation: Situation) -> List<Method> {
+  layer = layer_with(situation)
+  Method.all.filter(method => not panics(layer, (edit scratch) => invoke(edit scratch, method, 0)))
+}
+
+test allowed_methods {
+  :running               => [:call, :flush, :stop, :try_sleep, :poll]
+  :interrupt_raised      => [:call, :flush, :stop, :try_sleep, :poll]
+  :interrupt_sent        => [:call, :flush, :stop, :try_sleep, :take_interrupt, :poll]
+  :interrupt_taken       => [:poll]
+  :asleep                => [:poll]
+  :sent_unpolled         => [:poll]
+  :waiting               => [:poll]
+  :calling               => [:finish]
+  :flushing              => [:finish]
+  :finished_unpolled     => [:poll]
+  :gathering_stop        => [:poll]
+  :holding_stop          => [:flush, :release, :poll]
+  :holding_stop_unpolled => [:poll]
+  :still                 => [:poll]
+}
+
+test "a core that doesn't exist can't act, or be asked" {
+  layer = Layer.new(2, 1)
+  for method in Method.all {
+    expect panics(layer, (edit scratch) => invoke(edit scratch, method, 2))
+  }
+
+  targets = each(Targets.core(2), Targets.of([1, 2]), Targets.of([64]))
+  expect panics(layer, (edit scratch) => scratch.call(0, targets, job))
+  expect panics(layer, (edit scratch) => scratch.flush(0, targets, :everything))
+}
