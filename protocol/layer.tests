@@ -194,3 +194,36 @@ test "a flush that's sent during a stop is done before any other core moves" {
   layer.release(0)
   expect layer.serve(1) == "flush 0..1, proceed"
 }
+
+// The largest machine takes 16 GB, so this one stops at 13 bits.
+test "every line keeps the whole of a high core's number" {
+  (a, b, c) = (4097, 4098, 4099)
+  var layer = Layer.new(4100, 1)
+  for core in 0..a { expect layer.try_sleep(core) }
+
+  layer.call(a, :core(c), job(1))
+  layer.call(b, Targets.of([c]), job(2))
+  expect layer.collect_interrupts() == [c] and layer.serve(a) == "wait"
+  layer.take_interrupt(c)
+  expect layer.serve(c) == "run 1 from {a}, run 2 from {b}, proceed" and layer.next_nudge() == a
+  expect layer.serve(a) == "proceed" and layer.serve(b) == "proceed"
+
+  layer.flush(a, :core(c), pages(0, 1))
+  expect layer.serve(a) == "wait" and layer.serve(c) == "flush 0..1, proceed"
+  expect layer.serve(a) == "proceed"
+
+  layer.stop(a)
+  expect layer.serve(b) == "stand still" and layer.serve(c) == "stand still"
+  expect layer.serve(a) == "proceed" and layer.stopped_by() == a
+}
+
+test "a flush of any kind is handed over as it was sent" {
+  last_page = Pages { space: u32.max_value(), start: u64.max_value() - 1, end: u64.max_value() }
+  flush = each(Flush.everything, :space(0), :space(u32.max_value()), :pages(last_page))
+  var layer = Layer.new(3, 1)
+  expect layer.try_sleep(2)
+  layer.flush(0, :all, flush, each(Mode.all))
+  for core in 0..3 {
+    expect layer.poll(core) is :flush(set) and set.items() == [flush]
+  }
+}
