@@ -17,7 +17,12 @@ data PlainCore {
   in_hand: List<Request> = [],
 }
 
-type PlainLayer { cores: List<PlainCore>, queue_size: Int, stoppers: List<Core> = [] }
+type PlainLayer {
+  cores: List<PlainCore>,
+  queue_size: Int,
+  stoppers: List<Core> = [],
+  holder: Core? = none,
+}
 
 fn PlainLayer.send(edit self, targets: [Core], request: Request) {
   for core in targets {
@@ -49,6 +54,15 @@ fn PlainLayer.has_to_wait(self, sender: Core) -> Bool {
         request => request.sender == sender and request.mode is :wait
       )
   })
+}
+
+fn PlainLayer.owes_answer(self, core: Core) -> Bool {
+  state = @cores[core]
+  @holder == core
+    or (state.in_hand + state.batch + state.inbox).any(
+      request => state.place is :outside | :inside
+        or (state.place is :asleep and request.kind is :call(_))
+    )
 }
 
 fn PlainLayer.wake(edit self, core: Core) {
@@ -84,6 +98,7 @@ fn PlainLayer.poll(edit self, core: Core) -> Told {
   if state.batch.is_empty() {
     if has_to_wait { return :wait }
     state.place = :outside
+    if @stoppers.has(core) { @holder = core }
     return :proceed
   }
 
@@ -133,6 +148,7 @@ test "the layer tells each core just what the plain version does" (seed: u32) {
     while layer.next_interrupt() is some(target) { interrupted.push(target) }
     for other, state in plain.cores {
       expect interrupted.count(target => target == other) == Int(state.has_interrupt)
+      expect layer.owes_answer(other) == plain.owes_answer(other)
     }
   }
 }
@@ -156,6 +172,7 @@ fn send_to_both(
   } else if plain.stoppers.has(sender) {
     layer.release(sender)
     plain.stoppers.remove(0)
+    plain.holder = none
     for edit state in plain.cores {
       if state.place is :still { state.place = :inside }
     }

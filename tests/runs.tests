@@ -1,5 +1,7 @@
 // Runs whose times were worked out by hand.
-import crosscall { BadScript, Costs, Counts, Flush, Options, Pages, Report, Script, Step, Timing }
+import crosscall {
+  BadScript, Costs, Counts, Flush, Mode, Options, Pages, Report, Script, Step, Timing,
+}
 
 const costs = Costs {
   send: 1,
@@ -131,6 +133,35 @@ test "a deadline names a slow core, but not one that was left asleep" {
   ]
   expect crosscall.run(scripts, Options { costs, deadline: 107 }).unanswered == [0]
   expect crosscall.run(scripts, Options { costs, deadline: 108 }).unanswered == []
+}
+
+fn named_at(deadline: Int, scripts: [Script]) -> List<Int> {
+  crosscall.run(scripts, Options { costs, deadline }).unanswered
+}
+
+test "a deadline names a core from when it's called until the call has run" {
+  scripts: List<Script> = [[:work(5), :call(:others, 100, each(Mode.all))], []]
+  expect named_at(4, scripts) == [] and named_at(5, scripts) == [1]
+  expect named_at(50, scripts) == [1]
+  expect named_at(118, scripts) == [1] and named_at(5 + 1 + 10 + 3 + 100, scripts) == []
+}
+
+test "a deadline names a sleeper that has a call queued" {
+  scripts: List<Script> = [[:sleep(999)], [:call(:others, 100, each(Mode.all))]]
+  expect [0, 11, 50, 153].all(deadline => named_at(deadline, scripts) == [0])
+  expect named_at(1 + 10 + 40 + 3 + 100, scripts) == []
+}
+
+test "a deadline names a stop's stragglers, and then its holder" {
+  scripts: List<Script> = [[:work_masked(50)], [], [:stop, :work(100), :release]]
+  expect named_at(0, scripts) == [0, 1] and named_at(52, scripts) == [0]
+  expect named_at(55, scripts) == [2] and named_at(154, scripts) == [2]
+  expect named_at(155, scripts) == []
+}
+
+test "a call that outlasts the clock is never answered" {
+  report = run([[:call(:others, Int.max_value(), :wait)], []])
+  expect report.unanswered == [1] and report.timings[0] == [timing(0, none, none)]
 }
 
 test "200 cores that all ask each other at once get through" {

@@ -1,9 +1,11 @@
 // Runs random scripts at random costs, and checks the report against the timeline and the rules.
-import crosscall { Core, Costs, Mode, Options, Pages, Report, Script, Span, Step, StepId, Targets }
+import crosscall {
+  Core, Costs, Mode, Options, Pages, Report, Script, Span, Step, StepId, Targets, Timing,
+}
 import random { Rng }
 
 // Small numbers make for many ties, and for steps that take no time.
-fn random_run(seed: u32, hang_chance: F64) -> (List<Script>, Report) {
+fn random_run(seed: u32, hang_chance: F64, deadline: Int? = none) -> (List<Script>, Report) {
   var rng = random.new(seed), scripts = List<Script>()
   core_count = 1 + rng.below(6)
   for _ in 0..core_count {
@@ -22,7 +24,7 @@ fn random_run(seed: u32, hang_chance: F64) -> (List<Script>, Report) {
     flush_pages: rng.below(3),
   }
 
-  options = Options { costs, queue_size: 1 + rng.below(3), keeps_timeline: true }
+  options = Options { costs, queue_size: 1 + rng.below(3), deadline, keeps_timeline: true }
   report = crosscall.run(scripts, options)
   (scripts, report)
 }
@@ -180,4 +182,71 @@ test "a step that never completes has a hung core to blame, and no other is name
       }
     }
   }
+}
+
+test "a deadline cuts a run short, and names the cores that then owe an answer" (seed: u32) {
+  (scripts, whole) = random_run(seed, 0.0)
+  var rng = random.new(seed)
+  for _ in 0..12 {
+    // It falls on a tick when something happens, or just before one.
+    deadline = max(0, (rng.choice(whole.timeline)?.end else 0) - rng.below(2))
+    (_, cut) = random_run(seed, 0.0, deadline)
+    for core, timings in whole.timings {
+      begun = timings.filter(timing => timing.started <= deadline)
+      expect cut.timings[core] == begun.map(timing => as_of(timing, deadline))
+      if owes_answer_at(scripts, whole, core, deadline) is some(owes) {
+        expect cut.unanswered.has(core) == owes
+      }
+    }
+  }
+}
+
+fn is_by(time: Int?, deadline: Int) -> Bool { time is some(tick) and tick <= deadline }
+
+fn as_of(timing: Timing, deadline: Int) -> Timing {
+  Timing {
+    started: timing.started,
+    resumed: if is_by(timing.resumed, deadline) { timing.resumed } else { none },
+    completed: if is_by(timing.completed, deadline) { timing.completed } else { none },
+  }
+}
+
+// Works out from a whole run whether the core owed an answer at the end of a tick. This is none
+// where a timeline can't tell: in overhead, which may be spent waking or being held by a stop, and
+// after a flush that began in the very tick of a request.
+fn owes_answer_at(scripts: [Script], whole: Report, core: Core, now: Int) -> Bool? {
+  spans = spans_of(whole, core)
+  phase = spans.first_where(span => span.start <= now < span.end)?.phase else :idle
+  if phase is :calling(_) | :flushing { return true }
+  if phase is :still { return false }
+
+  done = spans.filter(span => span.end <= now)
+  var has_call = false, has_flush = false, may_have_flush = false, stoppers = List<Core>()
+  for sender, timings in whole.timings {
+    for index, timing in timings {
+      if timing.started > now { break }
+      match scripts[sender][index] {
+        :call(targets, _, _) if is_target(targets, sender, core) => {
+          id = StepId { core: sender, index }
+          if not done.any(span => span.phase == :calling(id)) { has_call = true }
+        }
+        :flush(targets, _, _) if is_target(targets, sender, core) => {
+          flushed = done.last_where(span => span.phase is :flushing)?.start else -1
+          if flushed < timing.started { has_flush = true }
+          if flushed == timing.started { may_have_flush = true }
+        }
+        :stop => stoppers.push(sender)
+        :release => stoppers.retain(other => other != sender)
+        else => {}
+      }
+    }
+  }
+
+  if phase is :asleep { return has_call }
+  if not (has_call or has_flush or may_have_flush or stoppers.size > 0) { return false }
+  if phase is :overhead { return none }
+
+  // A core that's outside the layer during a stop either holds it, or has yet to join it.
+  if has_call or has_flush or (stoppers.size > 0 and phase is not :waiting) { return true }
+  if may_have_flush { none } else { false }
 }
