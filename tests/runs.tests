@@ -52,6 +52,36 @@ test "flushes pile up and merge while their target has interrupts off" {
   expect report.counts == Counts { interrupts_sent: 1, saved_as_pending: 2, flushes_merged: 1 }
 }
 
+// How long a core takes over these flushes, once they've piled up.
+fn time_to_flush(flushes: List<Flush>) -> Int? {
+  report = run([[:work_masked(1000)], flushes.map(flush => Step.flush(:core(0), flush, :no_wait))])
+  report.timings[1][0].completed.map(time => time - 1000 - costs.entry)
+}
+
+test time_to_flush {
+  [pages(0, 1000)]                            => 5
+  [:space(1)]                                 => 20
+  [:everything]                               => 20
+  [pages(0, 1), pages(1, 2)]                  => 5
+  [pages(0, 1), pages(2, 3), :space(2)]       => 30
+  [pages(0, 1), :everything, :space(2)]       => 20
+  List.filled_by(8, i => Flush.space(u32(i))) => 160
+  List.filled_by(9, i => Flush.space(u32(i))) => 20
+}
+
+test "the README's run, at the default costs" {
+  report = crosscall.run([
+    [:sleep(10_000)],
+    [:flush(:others, pages(0, 8), :wait)],
+    [:work(5000), :call(:core(3), 200, :wait)],
+    [:work(3000), :hang],
+  ])
+
+  expect report.timings[1] == [timing(0, 1200, 12_150)] and report.timeline == []
+  expect report.counts.interrupts_saved() == 1 and report.unanswered == [3]
+  expect crosscall.run([[:flush(:all, :everything, :wait)]]).ended == 600
+}
+
 test "a request to nobody is complete at once" {
   expect run([[:call(:others, 100, :wait)]]).timings == [[timing(0, 0, 0)]]
 }

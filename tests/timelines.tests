@@ -84,6 +84,8 @@ test "on a healthy machine every step completes, and all time is accounted for" 
 
     spans = spans_of(report, core)
     tasks = spans.filter(span => span.phase is :working | :working_masked)
+    expect spans.all(span => span.start < span.end or span.phase is :calling(_) | :flushing)
+    for at, span in spans { expect span.start == (spans[..at].last()?.end else 0) }
     expect spans.sum(span => span.end - span.start) == report.ended
     expect tasks.sum(span => span.end - span.start) == work
   }
@@ -133,12 +135,19 @@ fn check_call(report: Report, id: StepId, targets: Targets, ticks: Int, mode: Mo
 
 fn check_flush(report: Report, id: StepId, targets: Targets, mode: Mode) {
   timing = report.timings[id.core][id.index]
+  var latest_end = timing.started
   for core in 0..report.timings.size {
     if not is_target(targets, id.core, core) { continue }
     spans = spans_of(report, core)
     flush = spans.find_where(span => span.phase is :flushing and span.start >= timing.started)
     if timing.completed is some(completed) {
       expect flush is some(at) and spans[at].end <= completed
+
+      // The first flush to begin in a later tick is sure to include it.
+      for span in spans.filter(span => span.phase is :flushing) {
+        latest_end = max(latest_end, span.end)
+        if span.start > timing.started { break }
+      }
     }
 
     if mode is :wait and timing.resumed is some(resumed) {
@@ -147,6 +156,8 @@ fn check_flush(report: Report, id: StepId, targets: Targets, mode: Mode) {
       }
     }
   }
+
+  if timing.completed is some(completed) { expect completed <= latest_end }
 }
 
 fn check_stop(report: Report, id: StepId, script: Script) {
