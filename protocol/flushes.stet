@@ -66,13 +66,7 @@ pub fn FlushSet.covers(self, space: Space, page: u64) -> Bool {
 // Merges a flush into the set. If that takes a slot and none is free, the flush is widened to its
 // whole address space, or failing that to everything. Flushing too much is slow but harmless.
 pub fn FlushSet.add(edit self, flush: Flush) {
-  claim every space: Space {
-    every page: u64 {
-      if flush.covers(space, page) or (old self).covers(space, page) { @covers(space, page) }
-    }
-  }
-
-  claim if old @size < flush_slots { @is_union_of(old self, flush) }
+  claim @is_merge_of(old self, flush)
 
   if @add_exactly(flush) { return }
   if flush is :pages(pages) and @add_exactly(:space(pages.space)) { return }
@@ -108,6 +102,21 @@ fn FlushSet.add_exactly(edit self, flush: Flush) -> Bool {
   @slots[@size] = grown
   @size += 1
   true
+}
+
+// No page of either is dropped, and none is added if the set had a free slot.
+pub spec fn FlushSet.is_merge_of(self, set: FlushSet, flush: Flush) -> Bool {
+  opaque
+
+  claim if result { @size > 0 }
+
+  keeps_every_page = every space: Space {
+    every page: u64 {
+      if flush.covers(space, page) or set.covers(space, page) { @covers(space, page) }
+    }
+  }
+
+  @size > 0 and keeps_every_page and (set.size == flush_slots or @is_union_of(set, flush))
 }
 
 pub spec fn FlushSet.is_union_of(self, set: FlushSet, flush: Flush) -> Bool {
