@@ -22,8 +22,18 @@ pub fn Ring.at(self, position: Size) -> T {
   @slots[@slot_of(position)]
 }
 
+// What's queued, oldest first.
+pub spec fn Ring.items(self) -> [T] {
+  opaque
+
+  claim result.size == @size
+
+  (@slots[@head..] + @slots[..@head])[..@size]
+}
+
 pub fn Ring.push(edit self, item: T) {
   require not @is_full()
+  claim identical(@items(), (old self).items() + [item])
   claim @size == old @size + 1 and @capacity() == (old self).capacity()
   claim identical(@at(old @size), item)
   claim every i in 0..old @size { identical(@at(i), (old self).at(i)) }
@@ -34,6 +44,12 @@ pub fn Ring.push(edit self, item: T) {
 }
 
 pub fn Ring.pop(edit self) -> T? {
+  claim if result is some(item) {
+    identical((old self).items(), [item] + @items())
+  } else {
+    identical(self, old self)
+  }
+
   claim @capacity() == (old self).capacity()
   claim if old @size == 0 {
     result is none and @size == 0
