@@ -4,6 +4,8 @@
 // A core enters the layer when it sends a request, takes an interrupt or wakes. It then calls
 // `poll`, and does what that says, until it's told to proceed. A waiting caller and an interrupt
 // handler run that same loop, which is why two callers can't trap each other.
+part layer_terms
+
 import ./flushes { Flush, FlushSet }
 import ./ring { Ring }
 import ./targets { Core, CoreCount, Targets }
@@ -123,9 +125,13 @@ pub type Layer {
     }
   }
 
+  claim every pub method {
+    if (old self).are_waits_sound() { @are_waits_sound() }
+  }
+
 // Allocates all the memory that the layer will use. Every core starts out running a task.
 pub fn Layer.new(core_count: CoreCount, queue_size: QueueSize) -> Layer {
-  claim result.is_stop_sound() and result.are_interrupts_sound()
+  claim result.is_stop_sound() and result.are_interrupts_sound() and result.are_waits_sound()
 
   // A core is never in one of these lines twice, so none can overflow.
   line = Ring<u16>.new(core_count, 0)
@@ -180,13 +186,11 @@ pub fn Layer.call(edit self, sender: Core, targets: Targets, call: Call, mode: M
   while targets.first_from(from, sender, @core_count()) is some(target) {
     invariant if (old self).is_stop_sound() { @is_stop_sound() }
     invariant if (old self).are_interrupts_sound() { @are_interrupts_sound() }
-    invariant @cores[sender].activity is :polling
+    invariant if (old self).are_waits_sound() { @are_waits_sound() }
+    invariant @cores[sender].activity is :polling and @cores[sender].outgoing == entry
 
     from = target + 1
-    edit state = @cores[target]
-    is_blocked = state.calls.is_full()
-    if is_blocked { state.blocked_senders.push(entry.sender) } else { state.calls.push(entry) }
-    if is_blocked or mode is :wait { @cores[sender].awaited += 1 }
+    @queue_call(target, entry)
     if target != sender { @alert(target) }
   }
 }
@@ -212,6 +216,7 @@ pub fn Layer.flush(edit self, sender: Core, targets: Targets, flush: Flush, mode
   while targets.first_from(from, sender, @core_count()) is some(target) {
     invariant if (old self).is_stop_sound() { @is_stop_sound() }
     invariant if (old self).are_interrupts_sound() { @are_interrupts_sound() }
+    invariant if (old self).are_waits_sound() { @are_waits_sound() }
     invariant @cores[sender].activity is :polling
     invariant every core, state in @cores {
       if core < from and targets.include(sender, core) {
@@ -262,6 +267,7 @@ pub fn Layer.release(edit self, holder: Core) {
   @enter(holder)
   for core in 0..@core_count() {
     invariant if (old self).are_interrupts_sound() { @are_interrupts_sound() }
+    invariant if (old self).are_waits_sound() { @are_waits_sound() }
 
     if @cores[core].activity is :still {
       @cores[core].activity = :spinning
@@ -342,6 +348,18 @@ pub fn Layer.poll(edit self, core: Core) -> Next {
     old @cores[core].calls.size == 0 and old @cores[core].flushes.size == 0
   }
 
+  // A core goes on only once no other is holding it up.
+  claim if (old self).are_waits_sound() and result is :proceed {
+    every state in @cores { state.answers_due(core) == 0 }
+  }
+
+  // It's told to wait only for an answer that's really due, or for its own stop.
+  claim if (old self).are_waits_sound() and result is :wait {
+    answers_due(@cores, core) > 0
+      or @stoppers.items().any(stopper => stopper == core)
+      or (@current_stop == :gathering(core) and @stragglers > 0)
+  }
+
   // A core's flushes leave the layer only by being handed to it, all of them at once.
   claim if result is :flush(set) {
     set == old @cores[core].flushes and @cores[core].flushes.is_empty()
@@ -377,9 +395,7 @@ pub fn Layer.poll(edit self, core: Core) -> Next {
 
   if state.batch_calls > 0 {
     state.batch_calls -= 1
-    entry = state.calls.pop() else panic("a batch's calls stay queued until they're run")
-    state.activity = :calling(entry.sender, entry.mode)
-    @admit_blocked_call(core)
+    entry = @begin_call(core)
     return :run(entry.sender, entry.call)
   }
 
@@ -406,6 +422,8 @@ pub fn Layer.finish(edit self, core: Core) {
   match replace(edit @cores[core].activity, :polling) {
     :calling(sender, mode) => if mode is :wait { @answer(sender) }
     :flushing(waiters) => for _ in 0..waiters {
+      invariant if (old self).are_waits_sound() { @are_waits_sound() }
+
       @answer(@cores[core].flush_waiters.pop() else panic("a waiter stays until it's answered"))
     }
     :running | :asleep | :polling | :spinning | :still => panic("the core has no work to finish")
@@ -425,11 +443,13 @@ fn Layer.begin_next_stop(edit self) {
   require @current_stop is :absent
   claim if (old self).is_stop_sound() { @is_stop_sound() }
   claim if (old self).are_interrupts_sound() { @are_interrupts_sound() }
+  claim if (old self).are_waits_sound() { @are_waits_sound() }
   claim have_same_work(@cores, old @cores)
   claim @current_stop is not :in_force(_)
 
   sender: Core = @stoppers.pop() else return
   @current_stop = :gathering(sender)
+  spec later_stoppers = @stoppers
   for core in 0..@core_count() {
     invariant @current_stop == :gathering(sender) and are_asked_or_at_rest(@cores[..core], sender)
     invariant if (old self).is_stop_sound() {
@@ -439,6 +459,11 @@ fn Layer.begin_next_stop(edit self) {
 
     invariant if (old self).are_interrupts_sound() { @are_interrupts_sound() }
     invariant have_same_work(@cores, old @cores)
+    invariant @stoppers == later_stoppers
+    invariant every other, state in @cores { state.awaited == old @cores[other].awaited }
+    invariant every other in 0..@cores.size {
+      answers_due(@cores, other) == answers_due(old @cores, other)
+    }
 
     if core == sender { continue }
 
@@ -463,8 +488,39 @@ fn Layer.join_stop(edit self, core: Core) {
   if @stragglers == 0 and @current_stop is :gathering(sender) { @nudge(sender) }
 }
 
+fn Layer.queue_call(edit self, target: Core, entry: Entry) {
+  proved require entry.sender < @cores.size and @cores[entry.sender].outgoing == entry
+  proved require @cores[entry.sender].activity is :polling
+  claim if (old self).are_waits_sound() { @are_waits_sound() }
+
+  edit state = @cores[target]
+  is_blocked = state.calls.is_full()
+  if is_blocked { state.blocked_senders.push(entry.sender) } else { state.calls.push(entry) }
+  prove every sender in 0..@cores.size {
+    answers_due(@cores, sender)
+      == answers_due(old @cores, sender)
+        + Int(sender == entry.sender and (is_blocked or entry.mode is :wait))
+  }
+
+  if is_blocked or entry.mode is :wait { @cores[entry.sender].awaited += 1 }
+}
+
+fn Layer.begin_call(edit self, core: Core) -> Entry {
+  proved require core < @cores.size and @cores[core].activity is :polling | :spinning
+  claim if (old self).are_waits_sound() { @are_waits_sound() }
+
+  edit state = @cores[core]
+  entry = state.calls.pop() else panic("a batch's calls stay queued until they're run")
+  state.activity = :calling(entry.sender, entry.mode)
+  prove if (old self).are_waits_sound() { @are_waits_sound() }
+  @admit_blocked_call(core)
+  entry
+}
+
 // A freed entry goes straight to the oldest blocked call, so that no later one can overtake it.
 fn Layer.admit_blocked_call(edit self, core: Core) {
+  claim if (old self).are_waits_sound() { @are_waits_sound() }
+
   sender = @cores[core].blocked_senders.pop() else return
   entry = @cores[sender].outgoing
   @cores[core].calls.push(entry)
@@ -473,6 +529,8 @@ fn Layer.admit_blocked_call(edit self, core: Core) {
 
 // Makes sure that a core will look at its queue, by an interrupt only if nothing else will do.
 fn Layer.alert(edit self, core: Core) {
+  claim if (old self).are_waits_sound() { @are_waits_sound() }
+
   edit state = @cores[core]
   if state.activity is not :running | :asleep {
     @counts.saved_as_polling += 1
@@ -496,44 +554,4 @@ fn Layer.nudge(edit self, core: Core) {
   if state.activity is not :spinning { return }
   state.activity = :polling
   if not replace(edit state.is_nudged, true) { @nudges.push(u16(core)) }
-}
-
-// What every method preserves, so that a stop comes into force only over cores that are at rest.
-pub spec fn Layer.is_stop_sound(self) -> Bool {
-  @stragglers == @cores.count(state => state.stop_request is not :absent) and match @current_stop {
-    :absent => @stragglers == 0
-    :gathering(sender) => are_asked_or_at_rest(@cores, sender)
-    :in_force(holder) => @stragglers == 0 and are_asked_or_at_rest(@cores, holder)
-  }
-}
-
-spec fn are_asked_or_at_rest(cores: [CoreState], sender: Int) -> Bool {
-  every core, state in cores {
-    core == sender or state.stop_request is not :absent or state.activity is :asleep | :still
-  }
-}
-
-// What every method preserves, so that interrupts are neither doubled nor left out.
-pub spec fn Layer.are_interrupts_sound(self) -> Bool {
-  every core, state in @cores {
-    @interrupts.items().count(raised => raised == core) == Int(state.interrupt is :raised)
-      and (state.interrupt is not :clear or not state.needs_interrupt())
-  }
-}
-
-// Whether the core has a request that can't be put off, and wouldn't otherwise look at its queue.
-spec fn CoreState.needs_interrupt(self) -> Bool {
-  is_asked = @calls.size > 0 or @stop_request is not :absent
-  match @activity {
-    :running => is_asked or @flushes.size > 0
-    :asleep => is_asked
-    :polling | :spinning | :still | :calling(_, _) | :flushing(_) => false
-  }
-}
-
-spec fn have_same_work(cores: [CoreState], before: [CoreState]) -> Bool {
-  cores.size == before.size and every core, state in cores {
-    was = before[core]
-    state.flushes == was.flushes and (state.interrupt is :sent) == (was.interrupt is :sent)
-  }
 }
