@@ -52,6 +52,11 @@ spec fn have_same_work(cores: [CoreState], before: [CoreState]) -> Bool {
 
 // What every method preserves, so that a core waits for just the answers that are due to it.
 pub spec fn Layer.are_waits_sound(self) -> Bool {
+  @are_answers_counted()
+    and every state in @cores { state.blocked_senders.size == 0 or state.calls.is_full() }
+}
+
+spec fn Layer.are_answers_counted(self) -> Bool {
   opaque
 
   every core, state in @cores {
@@ -74,4 +79,43 @@ spec fn CoreState.answers_due(self, sender: Int) -> Int {
     + @blocked_senders.items().count(blocked => blocked == sender)
     + Int(@activity is :calling(caller, :wait) and caller == sender)
     + @flush_waiters.items().count(waiter => waiter == sender)
+}
+
+// The calls that a core has yet to begin, oldest first, including those that wait for room.
+spec fn calls_for(cores: [CoreState], core: Int) -> [Entry] {
+  require 0 <= core < cores.size
+
+  state = cores[core]
+  state.calls.items() + state.blocked_senders.items().map(sender => outgoing_of(cores, sender))
+}
+
+spec fn outgoing_of(cores: [CoreState], sender: Int) -> Entry {
+  if 0 <= sender < cores.size { cores[sender].outgoing } else { blank_entry }
+}
+
+// The call or flush that the core is in the middle of.
+spec fn CoreState.work_in_hand(self) -> Activity? {
+  if @activity is :calling(_, _) | :flushing(_) { @activity } else { none }
+}
+
+proof fn is_blocked_nowhere(layer: Layer, sender: Int) {
+  require layer.are_answers_counted(),
+    0 <= sender < layer.cores.size,
+    layer.cores[sender].awaited == 0
+  claim every state in layer.cores {
+    every blocked in state.blocked_senders.items() { blocked != sender }
+  }
+}
+
+proof fn calls_are_kept(cores: [CoreState], before: [CoreState]) {
+  require cores.size == before.size
+  require every core, state in cores {
+    state.calls == before[core].calls
+      and state.blocked_senders == before[core].blocked_senders
+      and every sender in state.blocked_senders.items() {
+        outgoing_of(cores, sender) == outgoing_of(before, sender)
+      }
+  }
+
+  claim every core in 0..cores.size { calls_for(cores, core) == calls_for(before, core) }
 }
