@@ -140,9 +140,38 @@ pub type Layer {
     every core, state in @cores { state.work_in_hand() == old @cores[core].work_in_hand() }
   }
 
+  claim every pub method {
+    if (old self).are_batches_sound() { @are_batches_sound() }
+  }
+
+  // A flush's sender waits for the target's next flush, and then until that one is finished.
+  claim every pub method except [flush, poll] {
+    if (old self).are_batches_sound() {
+      every core, state in @cores {
+        state.next_flush_waiters() == old @cores[core].next_flush_waiters()
+      }
+    }
+  }
+
+  claim every pub method except [poll, finish] {
+    if (old self).are_batches_sound() {
+      every core, state in @cores {
+        state.begun_flush_waiters() == old @cores[core].begun_flush_waiters()
+      }
+    }
+  }
+
+  // A core that's bound to flush stays so, whatever else it's asked.
+  claim every pub method except [poll] {
+    every core, state in @cores {
+      if old @cores[core].must_flush_first() { state.must_flush_first() }
+    }
+  }
+
 // Allocates all the memory that the layer will use. Every core starts out running a task.
 pub fn Layer.new(core_count: CoreCount, queue_size: QueueSize) -> Layer {
   claim result.is_stop_sound() and result.are_interrupts_sound() and result.are_waits_sound()
+  claim result.are_batches_sound()
   claim result.cores.size == core_count
   claim every core, state in result.cores {
     calls_for(result.cores, core).size == 0
@@ -223,6 +252,10 @@ pub fn Layer.call(edit self, sender: Core, targets: Targets, call: Call, mode: M
     invariant if (old self).are_interrupts_sound() { @are_interrupts_sound() }
     invariant if (old self).are_waits_sound() { @are_waits_sound() }
     invariant @cores[sender].activity is :polling and @cores[sender].outgoing == entry
+    invariant every core, state in @cores {
+      state.must_flush_first() or not old @cores[core].must_flush_first()
+    }
+
     invariant @cores.size == old @cores.size
     invariant if (old self).are_waits_sound() {
       every core in 0..@cores.size {
@@ -254,6 +287,17 @@ pub fn Layer.flush(edit self, sender: Core, targets: Targets, flush: Flush, mode
     }
   }
 
+  // A sender that waits is held up by each target that isn't bound to flush first.
+  claim if (old self).are_batches_sound() {
+    every core, state in @cores {
+      if mode is :wait and targets.include(sender, core) {
+        state.has_promised_flush(old @cores[core], sender)
+      } else {
+        state.next_flush_waiters() == old @cores[core].next_flush_waiters()
+      }
+    }
+  }
+
   @enter(sender)
   var from: Size = 0
   while targets.first_from(from, sender, @core_count()) is some(target) {
@@ -261,6 +305,7 @@ pub fn Layer.flush(edit self, sender: Core, targets: Targets, flush: Flush, mode
     invariant if (old self).are_interrupts_sound() { @are_interrupts_sound() }
     invariant if (old self).are_waits_sound() { @are_waits_sound() }
     invariant @cores[sender].activity is :polling
+    invariant @cores.size == old @cores.size and @current_stop == old @current_stop
     invariant every core in 0..@cores.size {
       calls_for(@cores, core) == calls_for(old @cores, core)
     }
@@ -273,8 +318,27 @@ pub fn Layer.flush(edit self, sender: Core, targets: Targets, flush: Flush, mode
       }
     }
 
-    from = target + 1
+    invariant if (old self).are_batches_sound() {
+      @are_batches_sound() and every core, state in @cores {
+        was = old @cores[core]
+        state.begun_flush_waiters() == was.begun_flush_waiters()
+          and if core < from and mode is :wait and targets.include(sender, core) {
+            state.has_promised_flush(was, sender)
+          } else {
+            state.next_flush_waiters() == was.next_flush_waiters()
+          }
+      }
+    }
 
+    invariant every core, state in @cores {
+      was = old @cores[core]
+      state.is_bound() == was.is_bound()
+        and state.work_in_hand() == was.work_in_hand()
+        and (state.interrupt is :sent) == (was.interrupt is :sent)
+        and (state.must_flush_first() or not was.must_flush_first())
+    }
+
+    from = target + 1
     @queue_flush(target, flush)
     if @cores[target].is_bound() {
       @counts.saved_as_deferred += 1
@@ -438,6 +502,21 @@ pub fn Layer.poll(edit self, core: Core) -> Next {
     (other == core and result is :flush(_)) or state.flushes == old @cores[other].flushes
   }
 
+  // A flush answers just those who asked before it was handed over.
+  claim every other, state in @cores {
+    was = old @cores[other]
+    if other == core and result is :flush(_) {
+      state.begun_flush_waiters() == was.next_flush_waiters()
+        and state.next_flush_waiters().size == 0
+    } else {
+      state.begun_flush_waiters() == was.begun_flush_waiters()
+        and state.next_flush_waiters() == was.next_flush_waiters()
+        and (state.must_flush_first() or not was.must_flush_first())
+    }
+  }
+
+  claim if old @cores[core].must_flush_first() { result is :flush(_) | :stand_still }
+
   claim if (old self).is_stop_sound() and (old self).stopped_by() is some(holder) {
     core == holder or result is :stand_still
   }
@@ -487,14 +566,31 @@ pub fn Layer.poll(edit self, core: Core) -> Next {
 // The core has done the work that `poll` gave it. This answers whoever was waiting for that.
 pub fn Layer.finish(edit self, core: Core) {
   claim never allocates
+  claim old @cores[core].work_in_hand() is not none and @cores[core].activity is :polling
   claim every other, state in @cores {
     other == core or state.work_in_hand() == old @cores[other].work_in_hand()
   }
 
+  claim every other, state in @cores {
+    other == core or state.begun_flush_waiters() == old @cores[other].begun_flush_waiters()
+  }
+
   match replace(edit @cores[core].activity, :polling) {
     :calling(sender, mode) => if mode is :wait { @answer(sender) }
-    :flushing(waiters) => for _ in 0..waiters {
+    :flushing(waiters) => for answered in 0..waiters {
       invariant if (old self).are_waits_sound() { @are_waits_sound() }
+      invariant @cores.size == old @cores.size and @cores[core].activity is :polling
+      invariant every other, state in @cores {
+        was = old @cores[other]
+        state.flushes == was.flushes
+          and state.is_between_batches() == was.is_between_batches()
+          and (other == core
+            or (state.flush_waiters == was.flush_waiters and state.has_activity_of(was)))
+      }
+
+      invariant answered <= old @cores[core].flush_waiters.size
+      invariant @cores[core].flush_waiters.items()
+        == old @cores[core].flush_waiters.items()[answered..]
 
       @answer(@cores[core].flush_waiters.pop() else panic("a waiter stays until it's answered"))
     }
