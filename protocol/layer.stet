@@ -209,6 +209,24 @@ pub fn Layer.stopped_by(self) -> Core? {
 pub fn Layer.owes_answer(self, core: Core) -> Bool {
   claim never allocates
 
+  // Whoever keeps a sender waiting is named, unless a stop is holding it in turn.
+  claim if @are_waits_sound() and @are_batches_sound() and @cores[core].activity is not :still {
+    every sender: Core { result or @cores[core].answers_due(sender) == 0 }
+  }
+
+  // Even if nobody waits, it's named for just what it has begun or could be doing.
+  claim if @are_waits_sound() {
+    asked = @cores[core]
+    has_call = calls_for(@cores, core).size > 0
+    has_duty_if_awake = asked.flushes.size > 0
+      or asked.stop_request is not :absent
+      or @current_stop == :in_force(core)
+    result
+      == (asked.work_in_hand() is not none
+        or (asked.activity is not :still and has_call)
+        or (asked.activity is not :still | :asleep and has_duty_if_awake))
+  }
+
   state = @cores[core]
   match state.activity {
     :still => false
