@@ -4,9 +4,9 @@
 // A core enters the layer when it sends a request, takes an interrupt or wakes. It then calls
 // `poll`, and does what that says, until it's told to proceed. A waiting caller and an interrupt
 // handler run that same loop, which is why two callers can't trap each other.
-part layer_terms
+part layer_laws, layer_terms
 
-import ./flushes { Flush, FlushSet }
+import ./flushes { Flush, FlushSet, Space }
 import ./ring { Ring }
 import ./targets { Core, CoreCount, Targets }
 

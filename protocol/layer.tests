@@ -1,3 +1,4 @@
+import random { Rng }
 import ./flushes { Pages }
 
 fn job(function: Int) -> Call { Call { function } }
@@ -226,4 +227,42 @@ test "a flush of any kind is handed over as it was sent" {
   for core in 0..3 {
     expect layer.poll(core) is :flush(set) and set.items() == [flush]
   }
+}
+
+// Returns a move that doesn't misuse the layer.
+fn fair_move(layer: Layer, edit rng: Rng) -> Move {
+  core = rng.below(layer.core_count())
+  targets = [Targets.all, :others, :core(0), Targets.of([0, core])][rng.below(4)]
+  mode = Mode.all[rng.below(2)]
+  var moves: List<Move> = [:next_interrupt, :next_nudge]
+  is_busy = layer.cores[core].activity is :calling(_, _) | :flushing(_)
+  moves.grow_by(4, if is_busy { :finish(core) } else { :poll(core) })
+  if layer.cores[core].interrupt is :sent { moves.push(:take_interrupt(core)) }
+  if layer.is_running(core) {
+    page = u64(rng.below(4))
+    moves.push(:flush(core, targets, pages(page, page + 1), mode))
+    if layer.stopped_by() == core {
+      moves.push(:release(core))
+    } else {
+      moves.extend([:call(core, targets, job(rng.below(9)), mode), :stop(core), :try_sleep(core)])
+    }
+  }
+
+  moves[rng.below(moves.size)]
+}
+
+// The laws are proved only for runs that don't panic, so this shows that fair ones don't.
+test "the laws' runs get to their end" (seed: u32) {
+  var rng = random.new(seed), moves = List<Move>()
+  (core_count, queue_size) = (1 + rng.below(4), 1 + rng.below(2))
+  var layer = Layer.new(core_count, queue_size)
+  for _ in 0..500 {
+    move = fair_move(layer, edit rng)
+    _ = play(edit layer, move)
+    moves.push(move)
+  }
+
+  (sender, target) = (rng.below(core_count), rng.below(core_count))
+  expect calls_keep_the_rules(core_count, queue_size, moves, target)
+  expect flushes_keep_the_rules(core_count, queue_size, moves, sender, target, 1, 0)
 }
