@@ -141,3 +141,44 @@ pub fn flushes_keep_the_rules(
 
   true
 }
+
+// From when the core that asked for a stop is told to proceed until it releases it, no other core
+// is running a task, a call or a flush. Any that polls is told to stand still, even if it has asked
+// for a stop of its own.
+pub fn stops_keep_the_rules(
+  core_count: CoreCount,
+  queue_size: QueueSize,
+  moves: [Move],
+  holder: Core,
+  other: Core,
+) -> Bool {
+  require holder < core_count and other < core_count and other != holder
+  claim result
+
+  var layer = Layer.new(core_count, queue_size)
+  var has_asked = false, is_holding = false, is_other_busy = false
+  for move in moves {
+    invariant layer.cores.size == core_count and layer.is_stop_sound() and layer.are_waits_sound()
+    invariant if has_asked { layer.is_waiting_to_stop(holder) }
+    invariant if is_holding { layer.stopped_by() == holder }
+    invariant if is_other_busy { layer.cores[other].work_in_hand() is not none }
+
+    told = play(edit layer, move)
+    match (move, told) {
+      (:stop(core), _) => if core == holder { has_asked = true }
+      (:release(core), _) => if core == holder { is_holding = false }
+      (:poll(core), some(next)) => if core == holder {
+        if has_asked and next is :proceed { (has_asked, is_holding) = (false, true) }
+      } else if core == other {
+        if is_holding and next is not :stand_still { return false }
+        is_other_busy = next is :run(_, _) | :flush(_)
+      }
+      (:finish(core), _) => if core == other { is_other_busy = false }
+      else => {}
+    }
+
+    if is_holding and (is_other_busy or layer.is_running(other)) { return false }
+  }
+
+  true
+}
