@@ -14,3 +14,7 @@ test visited_by_core_1_of_4 {
 
 expect Targets.core(3).fit(4) and not Targets.core(4).fit(4)
 expect Targets.of([0, 63]).fit(64) and not Targets.of([0, 64]).fit(64)
+
+// Every core's number fits the queues' 16 bits.
+expect Core.of(65_535) is not none and Core.of(65_536) is none
+expect CoreCount.of(65_536) is not none and CoreCount.of(65_537) is none
