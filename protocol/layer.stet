@@ -116,10 +116,10 @@ pub type Layer {
     if (old self).stopped_by() is some(holder) { @stopped_by() == holder }
   }
 
-  // No request for a stop is forgotten.
-  claim every pub method except [poll] {
+  // No request for a stop is forgotten, or made up.
+  claim every pub method except [stop, poll] {
     every core: Core {
-      if (old self).is_waiting_to_stop(core) { @is_waiting_to_stop(core) }
+      @is_waiting_to_stop(core) == (old self).is_waiting_to_stop(core)
     }
   }
 
@@ -175,6 +175,7 @@ pub fn Layer.new(core_count: CoreCount, queue_size: QueueSize) -> Layer {
   claim result.is_stop_sound() and result.are_interrupts_sound() and result.are_waits_sound()
   claim result.are_batches_sound()
   claim result.cores.size == core_count
+  claim every core: Core { not result.is_waiting_to_stop(core) }
   claim every core, state in result.cores {
     calls_for(result.cores, core).size == 0
       and state.flushes.size == 0
@@ -374,7 +375,9 @@ pub fn Layer.flush(edit self, sender: Core, targets: Targets, flush: Flush, mode
 pub fn Layer.stop(edit self, sender: Core) {
   require @is_running(sender) and @stopped_by() != sender
   claim never allocates
-  claim @is_waiting_to_stop(sender)
+  claim every core: Core {
+    @is_waiting_to_stop(core) == (core == sender or (old self).is_waiting_to_stop(core))
+  }
 
   @enter(sender)
   @cores[sender].awaited += 1  // Its turn counts as an answer.
@@ -549,6 +552,8 @@ pub fn Layer.poll(edit self, core: Core) -> Next {
         } else {
           @is_waiting_to_stop(asker)
         }
+      } else {
+        not @is_waiting_to_stop(asker)
       }
     }
   }
