@@ -107,23 +107,51 @@ cores, besides its queues. That's 4 MB for 1,024 cores, and 16 GB for the most t
 
 ## What's proved
 
-- While a stop is in force, the layer has every other core asleep or standing still. Any of them
-  that polls is told to stand still, so no second stop comes into force.
-- A core is never told to proceed while it has a call or a flush queued.
-- Merging flushes never drops a page, and adds none while one of the eight slots is free.
-- The queue type gives back just what was put in, in order.
+These hold of `Layer`, for any number of cores, any size of queue and any order of the cores' steps.
+The first three are stated over whole runs, as seen from outside, in
+[protocol/layer_laws.stet](protocol/layer_laws.stet).
+
+- **Calls.** A core is handed just the calls that it was sent, once each and in the order that they
+  were sent. It isn't told to proceed while one is left, even one that's still waiting for room. A
+  caller that waits isn't told to proceed until every target has finished its call.
+- **Flushes.** Every page that a core is asked to flush is in the next flush that it's handed, which
+  comes before it's next told to proceed. Once a sender that waits has been told to proceed, none of
+  its targets runs a task or a call before it has been handed that flush.
+- **Stops.** From when a stop's sender is told to proceed until it releases the stop, no other core
+  runs a task, a call or a flush. Any that polls is told to stand still, so no second stop comes
+  into force.
+- **Interrupts.** No core is sent a second one before it has taken the first. Once `next_interrupt`
+  returns none, one is on its way to each running core that has a request, and to each sleeper that
+  has a call.
+- **Waiting.** A core is told to wait only for an answer that's due to it, or for its own stop.
+- **Owing an answer.** `owes_answer` is true of just the cores that are in the middle of a call or a
+  flush, or have a call queued, or are awake with a flush to do or a stop to join or release, except
+  those that stand still. So it names every core that a call or a flush is waiting on, unless a stop
+  is holding that core.
+- Merging flushes adds no page while one of the eight slots is free.
 - Once a layer is made, sending, polling, answering, sleeping and stopping never allocate.
+
+The proofs say what can't happen, in steps that return. They don't say that a core ever gets its
+turn, or that a step doesn't panic. They take `Flush.covers` as the meaning of a flush, and they
+stop at the layer: nothing is proved of `run`.
 
 ## What's only tested
 
-- A waiting caller resumes only when every target has acted or is bound to.
-- Each request reaches all of its targets, and calls run exactly once, in each sender's order.
-- Healthy cores never deadlock, and none is sent an interrupt while it has one pending.
-- A run's times, counts and unanswered cores are right.
+- Healthy cores never deadlock, a waiting core is nudged when it can go on, and fair use never
+  panics.
+- A flush is done before any call that's sent after it, and doesn't wake a sleeper.
+- Stops are granted in the order that they were asked for, and compatible flushes do merge.
+- The counts of interrupts and merged flushes are right.
+- `run` drives the layer as its scripts say, and its times and unanswered cores are right, with or
+  without a deadline.
 
-The first three are tested over every interleaving of small workloads on two and three cores, on
-long random runs of up to twelve, and against a slow, plain version. Reports are compared with times
-that were worked out by hand, and with the timelines of random scripts.
+The layer is tested over every interleaving of small workloads on two and three cores, on long
+random runs of up to twelve, and against a slow, plain version. The largest that's tested has 4,100
+cores. Reports are compared with times that were worked out by hand, and with the timelines of
+random scripts.
 
-Misuse is checked at run time. `run` fails with a `BadScript`. `Layer` panics if, say, a core that
-doesn't exist is named, or one sends a request before it has been told to proceed.
+## What's checked at run time
+
+`run` fails with a `BadScript` if it's misused, and `Layer` panics: if, say, a core that doesn't
+exist is named, one sends a request before it has been told to proceed, or the holder of a stop
+calls. [tests/misuse.tests](tests/misuse.tests) lists the methods that a core may use in each state.
