@@ -126,6 +126,12 @@ test "two stops that are asked for together come one after the other" {
   expect report.timings[1][1] == timing(106, 206, 206)
 }
 
+test "a lower core takes all of a tick's steps before a higher one, even in the first tick" {
+  report = run([[:work(0), :stop, :work(100), :release], [:stop, :work(100), :release]])
+  expect report.timings[0][2] == timing(1, 101, 101)
+  expect report.timings[1][1] == timing(106, 206, 206)
+}
+
 test "a script can't leave the machine stopped" {
   expect run([[:work(1), :stop]]) fails :unpaired_stop(0, 1)
   expect run([[:stop, :release, :release]]) fails :unpaired_stop(0, 2)
