@@ -5,7 +5,7 @@ import crosscall {
 import random { Rng }
 
 // Small numbers make for many ties, and for steps that take no time.
-fn random_run(seed: u32, hang_chance: F64, deadline: Int? = none) -> (List<Script>, Report) {
+fn random_input(seed: u32, hang_chance: F64) -> (List<Script>, Options) {
   var rng = random.new(seed), scripts = List<Script>()
   core_count = 1 + rng.below(6)
   for _ in 0..core_count {
@@ -24,8 +24,12 @@ fn random_run(seed: u32, hang_chance: F64, deadline: Int? = none) -> (List<Scrip
     flush_pages: rng.below(3),
   }
 
-  options = Options { costs, queue_size: 1 + rng.below(3), deadline, keeps_timeline: true }
-  report = crosscall.run(scripts, options)
+  (scripts, Options { costs, queue_size: 1 + rng.below(3), keeps_timeline: true })
+}
+
+fn random_run(seed: u32, hang_chance: F64, deadline: Int? = none) -> (List<Script>, Report) {
+  (scripts, options) = random_input(seed, hang_chance)
+  report = crosscall.run(scripts, Options { ..options, deadline })
   (scripts, report)
 }
 
@@ -192,6 +196,31 @@ test "a step that never completes has a hung core to blame, and no other is name
         }
       }
     }
+  }
+}
+
+test "a run goes the same way whenever it starts" (seed: u32) {
+  (scripts, options) = random_input(seed, each(0.0, 0.2))
+  check_delayed_run(scripts, options, 7, crosscall.run(scripts, options))
+}
+
+// Has every core work for `delay` ticks before its script, and expects the same report, only later.
+fn check_delayed_run(scripts: [Script], options: Options, delay: Int, expected: Report) {
+  first_step: Script = [:work(delay)]
+  report = crosscall.run(scripts.map(script => first_step + script), options)
+  for core, timings in expected.timings {
+    expect report.timings[core][1..] == timings.map(timing => delayed(timing, delay))
+  }
+
+  expect report.counts == expected.counts and report.unanswered == expected.unanswered
+  expect report.ended == expected.ended + delay
+}
+
+fn delayed(timing: Timing, delay: Int) -> Timing {
+  Timing {
+    started: timing.started + delay,
+    resumed: timing.resumed.map(time => time + delay),
+    completed: timing.completed.map(time => time + delay),
   }
 }
 
