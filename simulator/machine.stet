@@ -19,7 +19,8 @@ pub fn run(scripts: [Script], options: Options) -> Report fails BadScript {
     keeps_timeline: options.keeps_timeline,
   }
 
-  for core in 0..scripts.size { machine.continue_script(core) }
+  // Each core starts at the end of an empty task, so that the agenda orders tick 0 like any other.
+  for core in 0..scripts.size { machine.spend(core, :working, 0) }
   while machine.agenda.pop() is some(event) {
     if options.deadline is some(deadline) and event.time > deadline { break }
     machine.now = event.time
