@@ -108,9 +108,13 @@ cores, besides its queues. That's 4 MB for 1,024 cores, and 16 GB for the most t
 ## What's proved
 
 These hold of `Layer`, for any number of cores, any size of queue and any order of the cores' steps.
-The first three are stated over whole runs, as seen from outside, in
+The first four are stated over whole runs, as seen from outside, in
 [protocol/layer_laws.stet](protocol/layer_laws.stet).
 
+- **Where a core is.** The layer takes a core to be running a task just from the start, or from when
+  it's told to proceed, until that core sends a request, releases a stop, takes an interrupt, polls
+  or falls asleep. It's taken to be asleep just from when `try_sleep` succeeds until it polls or
+  takes an interrupt.
 - **Calls.** A core is handed just the calls that it was sent, once each and in the order that they
   were sent. It isn't told to proceed while one is left, even one that's still waiting for room. A
   caller that waits isn't told to proceed until every target has finished its call.

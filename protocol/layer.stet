@@ -116,6 +116,11 @@ pub type Layer {
     if (old self).stopped_by() is some(holder) { @stopped_by() == holder }
   }
 
+  // A core starts or stops running tasks, or sleeping, only by a step of its own.
+  claim every pub method except [call, flush, stop, release, try_sleep, take_interrupt, poll] {
+    every core, state in @cores { state.place() == old @cores[core].place() }
+  }
+
   // No request for a stop is forgotten, or made up.
   claim every pub method except [stop, poll] {
     every core: Core {
@@ -245,6 +250,7 @@ pub fn Layer.call(edit self, sender: Core, targets: Targets, call: Call, mode: M
   require @is_running(sender)
   require @stopped_by() != sender
   claim never allocates
+  claim @has_moved_only(old self, sender, :in_layer)
 
   // It joins the end of each target's line, once, and no other core's.
   claim if (old self).are_waits_sound() {
@@ -298,6 +304,7 @@ pub fn Layer.call(edit self, sender: Core, targets: Targets, call: Call, mode: M
 pub fn Layer.flush(edit self, sender: Core, targets: Targets, flush: Flush, mode: Mode = :wait) {
   require @is_running(sender)
   claim never allocates
+  claim @has_moved_only(old self, sender, :in_layer)
 
   // It's merged into each target's flushes, and no other core's.
   claim every core, state in @cores {
@@ -375,6 +382,7 @@ pub fn Layer.flush(edit self, sender: Core, targets: Targets, flush: Flush, mode
 pub fn Layer.stop(edit self, sender: Core) {
   require @is_running(sender) and @stopped_by() != sender
   claim never allocates
+  claim @has_moved_only(old self, sender, :in_layer)
   claim every core: Core {
     @is_waiting_to_stop(core) == (core == sender or (old self).is_waiting_to_stop(core))
   }
@@ -389,6 +397,7 @@ pub fn Layer.stop(edit self, sender: Core) {
 pub fn Layer.release(edit self, holder: Core) {
   require @is_running(holder) and @stopped_by() == holder
   claim never allocates
+  claim @has_moved_only(old self, holder, :in_layer)
 
   @current_stop = :absent
   @enter(holder)
@@ -411,6 +420,7 @@ pub fn Layer.release(edit self, holder: Core) {
 pub fn Layer.try_sleep(edit self, core: Core) -> Bool {
   require @is_running(core) and @stopped_by() != core
   claim never allocates
+  claim @has_moved_only(old self, core, if result { :asleep } else { :in_task })
 
   edit state = @cores[core]
   if state.has_work() { return false }
@@ -447,6 +457,7 @@ pub fn Layer.next_interrupt(edit self) -> Core? {
 pub fn Layer.take_interrupt(edit self, core: Core) {
   require @cores[core].interrupt is :sent
   claim never allocates
+  claim @has_moved_only(old self, core, :in_layer)
   claim every other, state in @cores {
     (state.interrupt is :sent) == (other != core and old @cores[other].interrupt is :sent)
   }
@@ -469,6 +480,7 @@ pub fn Layer.next_nudge(edit self) -> Core? {
 pub fn Layer.poll(edit self, core: Core) -> Next {
   claim never allocates
   claim @is_running(core) == (result is :proceed)
+  claim @has_moved_only(old self, core, if result is :proceed { :in_task } else { :in_layer })
 
   // No core goes back to its tasks with a request unserved, however long it has slept.
   claim if result is :proceed {

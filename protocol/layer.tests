@@ -263,6 +263,7 @@ test "the laws' runs get to their end" (seed: u32) {
   }
 
   (sender, target) = (rng.below(core_count), rng.below(core_count))
+  expect places_are_known(core_count, queue_size, moves, target)
   expect calls_keep_the_rules(core_count, queue_size, moves, target)
   expect flushes_keep_the_rules(core_count, queue_size, moves, sender, target, 1, 0)
   if sender != target {

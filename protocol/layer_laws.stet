@@ -1,6 +1,7 @@
 // The spec's rules, proved over whole runs. Each law plays any list of moves on a new layer, and
-// watches one target from outside: it knows only what was asked, and what each core was told. So a
-// slip in layer_terms.stet could lose its proof, but couldn't change what it says.
+// watches one target from outside: it knows only what was asked, what each core was told, and
+// `is_running`, which the first law ties to those. So a slip in layer_terms.stet could lose its
+// proof, but couldn't change what it says.
 part of layer
 
 // A call of one of the layer's methods. One that misuses the layer panics, which ends the run.
@@ -42,6 +43,49 @@ fn is_target(core: Core, sender: Core, targets: Targets) -> Bool {
     :set(set) => set.has(core)
     :others => core != sender
     :all => true
+  }
+}
+
+// Where a core is, going by its own steps and what it was told.
+type Place = in_task | asleep | in_layer
+
+// The layer is never wrong about whether a core is running a task or is asleep. If it were, it
+// could put off a flush, or grant a stop, while that core ran on.
+pub fn places_are_known(
+  core_count: CoreCount,
+  queue_size: QueueSize,
+  moves: [Move],
+  watched: Core,
+) -> Bool {
+  require watched < core_count
+  claim result
+
+  var layer = Layer.new(core_count, queue_size), place = Place.in_task
+  for move in moves {
+    invariant layer.cores.size == core_count and layer.cores[watched].place() == place
+
+    if move == :try_sleep(watched) {
+      if layer.try_sleep(watched) { place = :asleep }
+    } else {
+      told = play(edit layer, move)
+      if entering_core(move) == watched {
+        place = if told is some(:proceed) { :in_task } else { :in_layer }
+      }
+    }
+
+    if layer.is_running(watched) != (place is :in_task) { return false }
+    if (layer.cores[watched].activity is :asleep) != (place is :asleep) { return false }
+  }
+
+  true
+}
+
+// Returns the core that this move brings into the layer, if it isn't there already.
+fn entering_core(move: Move) -> Core? {
+  match move {
+    :call(core, _, _, _) | :flush(core, _, _, _) | :stop(core) | :release(core) => core
+    :take_interrupt(core) | :poll(core) => core
+    :try_sleep(_) | :next_interrupt | :next_nudge | :finish(_) => none
   }
 }
 
