@@ -128,6 +128,7 @@ The first four are stated over whole runs, as seen from outside, in
   returns none, one is on its way to each running core that has a request, and to each sleeper that
   has a call.
 - **Waiting.** A core is told to wait only for an answer that's due to it, or for its own stop.
+  It's told to stand still only from when some stop's turn comes until that stop is released.
 - **Owing an answer.** `owes_answer` is true of just the cores that are in the middle of a call or a
   flush, or have a call queued, or are awake with a flush to do or a stop to join or release, except
   those that stand still. So it names every core that a call or a flush is waiting on, unless a stop

@@ -16,10 +16,11 @@ spec fn Layer.has_moved_only(self, before: Layer, mover: Core, place: Place) -> 
   }
 }
 
-// What every method preserves, so that a stop comes into force only over cores that are at rest.
+// What every method preserves, so that a stop comes into force only over cores that are at rest,
+// and no core is held without one.
 pub spec fn Layer.is_stop_sound(self) -> Bool {
   @stragglers == @cores.count(state => state.stop_request is not :absent) and match @current_stop {
-    :absent => @stragglers == 0
+    :absent => @stragglers == 0 and every state in @cores { state.activity is not :still }
     :gathering(sender) => are_asked_or_at_rest(@cores, sender)
     :in_force(holder) => @stragglers == 0 and are_asked_or_at_rest(@cores, holder)
   }
