@@ -93,6 +93,16 @@ test "one merged flush answers all of its senders" {
   expect layer.counts == Counts { interrupts_sent: 1, saved_as_pending: 1, flushes_merged: 1 }
 }
 
+test "a flush that replaces several counts each of them as merged" {
+  var layer = Layer.new(2, 1)
+  for flush in [pages(0, 1), pages(2, 3), pages(4, 5), pages(0, 3)] {
+    layer.flush(0, :others, flush, :no_wait)
+    expect layer.serve(0) == "proceed"
+  }
+
+  expect layer.serve(1) == "flush 4..5 0..3, proceed" and layer.counts.flushes_merged == 4 - 2
+}
+
 test "a flush that's under way doesn't answer a later request for the same pages" {
   var layer = Layer.new(3, 1)
   layer.flush(0, :core(2), pages(0, 4))
@@ -161,6 +171,14 @@ test "a stop comes into force once the others have done their work and stand sti
   expect layer.serve(1) == "stand still"
   layer.release(0)
   expect [0, 1, 2].all(core => layer.serve(core) == "proceed") and layer.stopped_by() is none
+}
+
+test "a stop's sender is nudged by the last core to join, and no sooner" {
+  var layer = Layer.new(3, 1)
+  layer.stop(0)
+  expect layer.serve(0) == "wait"
+  expect layer.serve(1) == "stand still" and layer.next_nudge() is none
+  expect layer.serve(2) == "stand still" and layer.next_nudge() == 0
 }
 
 test "stops that are asked for together take turns" {

@@ -1,6 +1,6 @@
-// A slow, plain version of the layer. Each core has one list that can grow, nothing is merged or
-// counted, and who waits for whom is found by searching.
-import crosscall { Call, Core, Layer, Mode, Targets }
+// A slow, plain version of the layer. Each core has one list that can grow, no flush is merged
+// until it's handed over, and who waits for whom is found by searching.
+import crosscall { Call, Core, Counts, Layer, Mode, Targets }
 import random
 
 type Kind = call(Int) | flush(u32) | stop
@@ -22,17 +22,31 @@ type PlainLayer {
   queue_size: Int,
   stoppers: List<Core> = [],
   holder: Core? = none,
+  counts: Counts = Counts {},
 }
 
 fn PlainLayer.send(edit self, targets: [Core], request: Request) {
   for core in targets {
     edit target = @cores[core]
     has_calls = target.inbox.any(other => other.kind is :call(_))
+    if request.kind is :flush(_) and target.inbox.any(other => other.kind == request.kind) {
+      @counts.flushes_merged += 1
+    }
+
     if request.kind is :flush(_) and target.place is :asleep | :still {
       target.inbox.push(Request { ..request, mode: :no_wait })
-    } else if not (request.kind is :stop and target.place is :asleep and not has_calls) {
+      @counts.saved_as_deferred += 1
+    } else if request.kind is :stop and target.place is :asleep and not has_calls {
+      @counts.saved_as_deferred += 1
+    } else {
       target.inbox.push(request)
-      if target.place is :outside | :asleep { target.has_interrupt = true }
+      if target.place is :inside | :still {
+        if core != request.sender { @counts.saved_as_polling += 1 }
+      } else if replace(edit target.has_interrupt, true) {
+        @counts.saved_as_pending += 1
+      } else {
+        @counts.interrupts_sent += 1
+      }
     }
   }
 }
@@ -146,6 +160,7 @@ test "the layer tells each core just what the plain version does" (seed: u32) {
     }
 
     while layer.next_interrupt() is some(target) { interrupted.push(target) }
+    expect layer.counts == plain.counts
     for other, state in plain.cores {
       expect interrupted.count(target => target == other) == Int(state.has_interrupt)
       expect layer.owes_answer(other) == plain.owes_answer(other)
