@@ -24,6 +24,8 @@
 - A core keeps eight separate flushes. A ninth is widened to its address space if that frees a slot,
   and otherwise to everything.
 - A core may be its own target. That takes no interrupt, and isn't counted as one saved.
+- An interrupt arrives even if its core has served the request by then, and wakes that core if it has
+  since gone to sleep.
 - A call that's running can't send requests of its own.
 - Stops are granted in the order that they were asked for. Calls that were already queued when a
   stop's turn came run before it's in force.
@@ -32,5 +34,7 @@
 - A hung core that nobody asked anything isn't named. One that hangs while it holds a stop is.
 - At a deadline, every core that still owes an answer or a release is named, however recently it was
   asked.
+- A run that's cut short ends with the last thing that happened by its deadline. Its timeline stops
+  there too, even in the middle of a task, a call or a flush.
 - Within one tick, cores act from the lowest number up, and then interrupts arrive.
 - A step that would end at or after the largest Int never ends.

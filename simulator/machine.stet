@@ -251,7 +251,7 @@ fn Machine.set_phase(edit self, core: Core, phase: Phase) {
   cpu.since = @now
 }
 
-// A span that took no time is left out, unless it answered a request.
+// A span that took no time is left out, unless it's a call or a flush.
 fn Machine.end_span(edit self, core: Core) {
   if not @keeps_timeline { return }
   span = Span { core, start: @cpus[core].since, end: @now, phase: @cpus[core].phase }

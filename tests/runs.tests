@@ -1,6 +1,7 @@
 // Runs whose times were worked out by hand.
 import crosscall {
-  BadScript, Costs, Counts, Flush, Mode, Options, Pages, Report, Script, Step, Timing,
+  BadScript, Costs, Counts, Flush, Mode, Options, Pages, Phase, Report, Script, Step, StepId,
+  Timing,
 }
 
 const costs = Costs {
@@ -33,10 +34,40 @@ test "calls that don't wait share an interrupt, until one has to wait for room" 
   expect report.counts.interrupts_sent == 1 and report.counts.interrupts_saved() == 2
 }
 
+// How many calls that don't wait can be sent to a hung core.
+fn calls_that_fit(options: Options) -> Int {
+  report = crosscall.run([List.filled(40, :call(:core(1), 1, :no_wait)), [:hang]], options)
+  report.timings[0].count(step => step.resumed is not none)
+}
+
+test calls_that_fit {
+  Options {}                 => 16
+  Options { queue_size: 1 }  => 1
+  Options { queue_size: 33 } => 33
+}
+
 test "cores that call each other serve while they wait" {
   report = run([[:call(:core(1), 100, :wait)], [:call(:core(0), 200, :wait)]])
   expect report.timings == [[timing(0, 201, 100)], [timing(0, 203, 201)]]
   expect report.counts == Counts { interrupts_sent: 1, saved_as_polling: 1 }
+}
+
+// When core 1's call of this length lets it go on. Its interrupt from core 0 arrives at 11, after
+// it has served that request, and takes until 14.
+fn resumed_despite_late_interrupt(ticks: Int) -> Int? {
+  report = run([
+    [:call(:core(1), 1, :no_wait)],
+    [:call(:core(2), ticks, :wait)],
+    [:call(:core(0), 0, :no_wait)],
+  ])
+
+  report.timings[1][0].resumed
+}
+
+test resumed_despite_late_interrupt {
+  5   => 7
+  13  => 14
+  100 => 102
 }
 
 test "flushes pile up and merge while their target has interrupts off" {
@@ -111,6 +142,38 @@ test "a flush's sender resumes at once, though a sleeper completes it much later
 test "a call wakes a sleeper, which then sleeps out its time" {
   report = run([[:sleep(1000)], [:call(:others, 100, :wait)]])
   expect report.timings == [[timing(0, 1040, 1040)], [timing(0, 156, 1 + 10 + 40 + 3 + 100)]]
+}
+
+// Each thing that the core did, and when it ended.
+fn phases_of(core: Int, scripts: [Script], deadline: Int? = none) -> List<(Phase, Int)> {
+  report = crosscall.run(scripts, Options { costs, deadline, keeps_timeline: true })
+  report.timeline.filter(span => span.core == core).map(span => (span.phase, span.end))
+}
+
+test "a core serves a request before it sleeps, and is still woken by that request's interrupt" {
+  expect phases_of(1, [[:flush(:others, pages(0, 1), :wait)], [:sleep(1000)]]) == [
+    (:flushing, 5),
+    (:asleep, 11),
+    (:overhead, 11 + 40),
+    (:overhead, 11 + 40 + 3),
+    (:asleep, 1000),
+    (:overhead, 1000 + 40),
+  ]
+}
+
+test "a timeline tells waiting from standing still, and a hang from a task" {
+  scripts: List<Script> = [[:work_masked(50)], [:stop, :work(100), :release, :hang]]
+  expect phases_of(0, scripts)
+    == [(:working_masked, 50), (:overhead, 53), (:still, 155), (:overhead, 157)]
+  expect phases_of(1, scripts)
+    == [(:overhead, 1), (:waiting, 53), (:overhead, 55), (:working, 155), (:hung, 157)]
+}
+
+test "a run that's cut short ends with the last thing that happened by its deadline" {
+  scripts: List<Script> = [[:call(:core(1), 100, :wait)], [], [:work(30), :work(999)]]
+  call = Phase.calling(StepId { core: 0, index: 0 })
+  expect phases_of(1, scripts, 50) == [(:idle, 11), (:overhead, 14), (call, 30)]
+  expect crosscall.run(scripts, Options { costs, deadline: 50 }).ended == 30
 }
 
 test "a stop holds up a task and a waking sleeper until its release" {
