@@ -263,6 +263,16 @@ test "a call that outlasts the clock is never answered" {
   expect report.unanswered == [1] and report.timings[0] == [timing(0, none, none)]
 }
 
+test "costs that add up to more than the clock holds leave a request unanswered" {
+  half = Int.max_value() / 2 + 1
+  two_flushes: Script = [:flush(:others, :space(1), :no_wait), :flush(:others, :space(2), :wait)]
+  slow_flushes = Options { costs: Costs { ..costs, flush_whole: half } }
+  expect crosscall.run([two_flushes, []], slow_flushes).unanswered == [1]
+
+  slow_sends = Options { costs: Costs { ..costs, send: half } }
+  expect crosscall.run([[:call(:others, 1, :wait)], [], []], slow_sends).unanswered == [2]
+}
+
 test "200 cores that all ask each other at once get through" {
   script: Script = [:call(:all, 1, :no_wait), :flush(:all, pages(0, 1), :wait), :stop, :release]
   report = run(List.filled(200, script))

@@ -199,9 +199,25 @@ test "a step that never completes has a hung core to blame, and no other is name
   }
 }
 
+test "a hung core is named just if it owes an answer" (seed: u32) {
+  (scripts, report) = random_run(seed, 0.3)
+  for core in 0..scripts.size {
+    if not is_hung(scripts, report, core) { continue }
+    if owes_answer_at(scripts, report, core, report.ended) is some(owes) {
+      expect report.unanswered.has(core) == owes
+    }
+  }
+}
+
 test "a run goes the same way whenever it starts" (seed: u32) {
   (scripts, options) = random_input(seed, each(0.0, 0.2))
   check_delayed_run(scripts, options, 7, crosscall.run(scripts, options))
+}
+
+test "the end of the clock cuts a run short, just as a deadline does" (seed: u32, ticks_left: u8) {
+  (scripts, options) = random_input(seed, 0.1)
+  cut = crosscall.run(scripts, Options { ..options, deadline: Int(ticks_left) })
+  check_delayed_run(scripts, options, Int.max_value() - 1 - ticks_left, cut)
 }
 
 // Has every core work for `delay` ticks before its script, and expects the same report, only later.
