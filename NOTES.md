@@ -7,6 +7,11 @@
   joins doesn't come into force, and the cores that joined it stay still.
 - **Which flushes are compatible?** We take it to be those that one flush can replace exactly: ranges
   of one address space that overlap or touch, and any flush with one that contains it.
+- **Does a very large machine have to fit in less memory?** The spec has entries preallocated, and
+  any core may wait on all the others at once, so a layer takes 4 bytes for each pair of cores: 16 GB
+  for 65,536. Nothing limits `queue_size` either. A machine that doesn't fit ends the program, and
+  isn't a `BadScript`. Lines of waiting cores that grew on demand would need far less, but sending
+  could then allocate.
 
 ## Rules that must always hold
 1. When my wait ends, every core that I asked has acted, or will before it runs another task.
@@ -28,7 +33,9 @@
   since gone to sleep.
 - A call that's running can't send requests of its own.
 - Stops are granted in the order that they were asked for. Calls that were already queued when a
-  stop's turn came run before it's in force.
+  stop's turn came run before it's in force. One that was waiting for room may be left until after.
+- If a stop is waiting when another is released, cores serve their queues between the two, but run
+  no task. So a steady stream of stops holds up every task.
 - A stop doesn't wake a sleeping core. Its holder can't call, sleep or stop again.
 - A flush to a core that's standing still is deferred, as it is for a sleeper.
 - A hung core that nobody asked anything isn't named. One that hangs while it holds a stop is.

@@ -102,8 +102,9 @@ fn main() {
 
 In bench/main.stet, a call's round trip through the layer takes about 20 ns. A whole run takes 60 to
 220 ns for each target of a request, on 8 to 8,192 cores. A layer takes 4 bytes for each pair of
-cores, besides its queues. That's 4 MB for 1,024 cores, and 16 GB for the most that it can number,
-65,536.
+cores. That's 4 MB for 1,024 cores, and 16 GB for the most that it can number, 65,536. Each core's
+queue adds about 20 bytes for each entry. All of it is allocated at the start, and a layer that
+doesn't fit in memory ends the program.
 
 ## What's proved
 
@@ -111,10 +112,8 @@ These hold of `Layer`, for any number of cores, any size of queue and any order 
 The first four are stated over whole runs, as seen from outside, in
 [protocol/layer_laws.stet](protocol/layer_laws.stet).
 
-- **Where a core is.** The layer takes a core to be running a task just from the start, or from when
-  it's told to proceed, until that core sends a request, releases a stop, takes an interrupt, polls
-  or falls asleep. It's taken to be asleep just from when `try_sleep` succeeds until it polls or
-  takes an interrupt.
+- **Running and sleeping.** The layer is never wrong about which cores are running a task or asleep.
+  A core starts out running, and otherwise only its own steps and what they return change that.
 - **Calls.** A core is handed just the calls that it was sent, once each and in the order that they
   were sent. It isn't told to proceed while one is left, even one that's still waiting for room. A
   caller that waits isn't told to proceed until every target has finished its call.
