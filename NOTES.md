@@ -1,17 +1,7 @@
 # Notes
 
 ## Open questions
-- **What becomes of a caller whose target never answers?** The spec has runs report such a core, and
-  also lets a caller resume only when every target has acted or is bound to. So nothing times out:
-  the caller waits for good, and the run names the silent core. Likewise a stop that one core never
-  joins doesn't come into force, and the cores that joined it stay still.
-- **Which flushes are compatible?** We take it to be those that one flush can replace exactly: ranges
-  of one address space that overlap or touch, and any flush with one that contains it.
-- **Does a very large machine have to fit in less memory?** The spec has entries preallocated, and
-  any core may wait on all the others at once, so a layer takes 4 bytes for each pair of cores: 16 GB
-  for 65,536. Nothing limits `queue_size` either. A machine that doesn't fit ends the program, and
-  isn't a `BadScript`. Lines of waiting cores that grew on demand would need far less, but sending
-  could then allocate.
+None.
 
 ## Rules that must always hold
 1. When my wait ends, every core that I asked has acted, or will before it runs another task.
@@ -21,8 +11,18 @@
 5. Cores that keep answering never trap each other, however full their queues are.
 6. No core is sent an interrupt while it has one pending, and no request is stranded for want of one.
 7. A run names every core that failed to answer, and none that was only kept waiting by it.
+8. Once my wait for a flush to a space's users ends, no core runs a task or a call in that space with
+   any of those pages cached from before I asked, however the cores switch, sleep or stop.
+9. A request to a space's users never disturbs or waits for a core that was outside that space when I
+   sent it.
 
 ## Other rules
+- Nothing times out. A caller whose target never answers waits for good. A stop that one core never
+  joins doesn't come into force, and the cores that joined it stay still.
+- Flushes are compatible if one flush replaces them exactly: ranges of one address space that overlap
+  or touch, and any flush with one that contains it.
+- Memory stays preallocated however large the machine and its options are. One that doesn't fit ends
+  the program, and isn't a `BadScript`.
 - A full queue makes its sender wait for room, even with `:no_wait`. Senders get room in the order
   that they asked.
 - A flush is done before any call that's sent after it, and may overtake earlier calls.
@@ -45,3 +45,20 @@
   there too, even in the middle of a task, a call or a flush.
 - Within one tick, cores act from the lowest number up, and then interrupts arrive.
 - A step that would end at or after the largest Int never ends.
+- A core is in a space from when its switch begins until its next one begins, even while it sleeps or
+  stands still. So a call that it serves during a switch runs in the new space.
+- A switch costs nothing of its own, but the core serves its queue before going on, even if it's
+  already in that space.
+- A switch's flush is merged, counted and timed as if the core had sent it to itself. So a deadline
+  that falls during one names that core.
+- A full core drops a space as its switch begins, even if a flush in its queue is about to free a
+  place. Being in none takes no place.
+- A core stops keeping a space that it isn't in when it's handed a flush of all of that space or of
+  everything, however that was merged or widened. No range counts, since none holds the last page.
+- A space's users are the cores that are in it when the request is sent, and they stay its targets if
+  they switch away. With none, the request completes when its sender resumes, as for an empty set.
+- A core that keeps a space but isn't in it misses each flush to the users, whether or not that waits,
+  and even if it's the sender. It flushes the whole space once if it comes back while it keeps it.
+- Each flush to the users counts one interrupt as saved for each absent core but the sender. A call
+  counts none.
+- A stop holds up a request to a space's users as it does any other, wherever the stop's sender is.
