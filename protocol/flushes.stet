@@ -63,6 +63,13 @@ pub fn FlushSet.covers(self, space: Space, page: u64) -> Bool {
   any i in 0..@size { @slots[i].covers(space, page) }
 }
 
+// A range leaves out its `end`, so only a flush of a whole space, or more, covers the last page.
+pub fn FlushSet.covers_all_of(self, space: Space) -> Bool {
+  claim result == every page: u64 { @covers(space, page) }
+
+  @covers(space, u64.max_value())
+}
+
 // Merges a flush into the set. If that takes a slot and none is free, the flush is widened to its
 // whole address space, or failing that to everything. Flushing too much is slow but harmless.
 pub fn FlushSet.add(edit self, flush: Flush) {
