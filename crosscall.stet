@@ -4,6 +4,7 @@ pub module
 
 import ./protocol/flushes
 import ./protocol/layer
+import ./protocol/spaces
 import ./protocol/targets
 import ./simulator/machine
 import ./simulator/report
@@ -16,6 +17,8 @@ pub type Targets = targets.Targets
 pub type Flush = flushes.Flush
 pub type FlushSet = flushes.FlushSet
 pub type Pages = flushes.Pages
+pub type Space = flushes.Space
+pub type KeptCount = spaces.KeptCount
 
 pub type Layer = layer.Layer
 pub type QueueSize = layer.QueueSize

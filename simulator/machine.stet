@@ -13,7 +13,7 @@ pub fn run(scripts: [Script], options: Options) -> Report fails BadScript {
   var machine = Machine {
     scripts,
     costs: options.costs,
-    layer: Layer.new(scripts.size, options.queue_size),
+    layer: Layer.new(scripts.size, options.queue_size, options.kept_spaces),
     agenda: Agenda.new(2 * scripts.size),
     cpus: List.filled(scripts.size, Cpu {}),
     keeps_timeline: options.keeps_timeline,
@@ -179,6 +179,10 @@ fn Machine.begin_step(edit self, id: StepId, step: Step) {
 
       @layer.flush(core, targets, flush, mode)
       @send_signals(core)
+    }
+    :switch(space) => {
+      @layer.switch(core, space)
+      @spend(core, :overhead, 0)
     }
     :sleep(ticks) => {
       @cpus[core].asleep_until = later(@now, ticks)

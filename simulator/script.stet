@@ -1,6 +1,7 @@
 // What a run is given: a script for each core, and the machine's costs.
-import ../protocol/flushes { Flush }
+import ../protocol/flushes { Flush, Space }
 import ../protocol/layer { Mode, QueueSize }
+import ../protocol/spaces { KeptCount, default_kept_spaces }
 import ../protocol/targets { Core, CoreCount, Targets, max_cores }
 
 // Simulated time, in any unit. The default costs are roughly a server's, in nanoseconds.
@@ -11,7 +12,8 @@ pub type Step =
   | work_masked(Ticks)          // Runs a task with interrupts off.
   | call(Targets, Ticks, Mode)  // Asks for a call that takes this long on each target.
   | flush(Targets, Flush, Mode)
-  | sleep(Ticks)  // A core that's woken early serves its queue, and goes back to sleep.
+  | switch(Space?)  // Moves the core to an address space, or to none for kernel work.
+  | sleep(Ticks)    // A core that's woken early serves its queue, and goes back to sleep.
   // Ends when the other cores stand still. Until `:release`, this one can't call, sleep or stop.
   | stop
   | release
@@ -37,6 +39,8 @@ pub data Options {
   // it.
   deadline: Ticks? = none,
   keeps_timeline: Bool = false,
+  // How many spaces a core keeps cached pages for, counting the one that it's in.
+  kept_spaces: KeptCount = default_kept_spaces,
 }
 
 // Why a run was refused. A case about one step has its core, and its index in that core's script.

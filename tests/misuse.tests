@@ -3,7 +3,7 @@ import crosscall { Call, Core, Layer, Targets }
 import sim
 import tasks
 
-type Method = call | flush | stop | release | try_sleep | take_interrupt | poll | finish
+type Method = call | flush | switch | stop | release | try_sleep | take_interrupt | poll | finish
 
 type Situation =
   | running
@@ -12,6 +12,7 @@ type Situation =
   | interrupt_taken
   | asleep
   | sent_unpolled
+  | switched_unpolled
   | waiting
   | calling
   | flushing
@@ -39,6 +40,7 @@ fn invoke(edit layer: Layer, method: Method, core: Core) {
   match method {
     :call => layer.call(core, :others, job)
     :flush => layer.flush(core, :others, :everything)
+    :switch => layer.switch(core, 1)
     :stop => layer.stop(core)
     :release => layer.release(core)
     :try_sleep => _ = layer.try_sleep(core)
@@ -63,6 +65,7 @@ fn layer_with(situation: Situation) -> Layer {
       layer.call(0, :core(1), job)
       if situation is :waiting { expect layer.poll(0) is :wait }
     }
+    :switched_unpolled => layer.switch(0, 1)
     :calling | :finished_unpolled => {
       layer.call(1, :core(0), job)
       expect layer.poll(0) is :run(1, _)
@@ -96,18 +99,19 @@ fn allowed_methods(situation: Situation) -> List<Method> {
 }
 
 test allowed_methods {
-  :running               => [:call, :flush, :stop, :try_sleep, :poll]
-  :interrupt_raised      => [:call, :flush, :stop, :try_sleep, :poll]
-  :interrupt_sent        => [:call, :flush, :stop, :try_sleep, :take_interrupt, :poll]
+  :running               => [:call, :flush, :switch, :stop, :try_sleep, :poll]
+  :interrupt_raised      => [:call, :flush, :switch, :stop, :try_sleep, :poll]
+  :interrupt_sent        => [:call, :flush, :switch, :stop, :try_sleep, :take_interrupt, :poll]
   :interrupt_taken       => [:poll]
   :asleep                => [:poll]
   :sent_unpolled         => [:poll]
+  :switched_unpolled     => [:poll]
   :waiting               => [:poll]
   :calling               => [:finish]
   :flushing              => [:finish]
   :finished_unpolled     => [:poll]
   :gathering_stop        => [:poll]
-  :holding_stop          => [:flush, :release, :poll]
+  :holding_stop          => [:flush, :switch, :release, :poll]
   :holding_stop_unpolled => [:poll]
   :still                 => [:poll]
 }

@@ -82,7 +82,7 @@ test "on a healthy machine every step completes, and all time is accounted for" 
         :call(targets, _, _) | :flush(targets, _, _) => for other in 0..scripts.size {
           requests += Int(other != core and is_target(targets, core, other))
         }
-        :release | :hang => {}
+        :switch(_) | :release | :hang => {}
       }
     }
 
