@@ -16,7 +16,7 @@ pub fn Flush.covers(self, space: Space, page: u64) -> Bool {
   }
 }
 
-fn Flush.is_within(self, space: Space) -> Bool {
+pub fn Flush.is_within(self, space: Space) -> Bool {
   match self {
     :pages(pages) => pages.space == space
     :space(whole) => whole == space

@@ -16,6 +16,11 @@ spec fn Layer.has_moved_only(self, before: Layer, mover: Core, place: Place) -> 
   }
 }
 
+// Whether a request that's sent now goes to this core.
+spec fn Layer.is_asked(self, core: Int, sender: Int, targets: Targets) -> Bool {
+  0 <= core < @spaces.size and targets.include(sender, core, @spaces[core].present)
+}
+
 // What every method preserves, so that a stop comes into force only over cores that are at rest,
 // and no core is held without one.
 pub spec fn Layer.is_stop_sound(self) -> Bool {

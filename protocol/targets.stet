@@ -1,5 +1,6 @@
 // Says which cores a request is for.
 import bitset { BitSet }
+import ./flushes { Flush, Space }
 
 // The queues store a core's number in 16 bits.
 pub const max_cores = 1 << 16
@@ -7,13 +8,16 @@ pub const max_cores = 1 << 16
 pub type Core = Int where 0 <= it < max_cores
 pub type CoreCount = Int where 1 <= it <= max_cores
 
-// `:others` is every core but the sender. The rest may include the sender.
-pub type Targets = core(Core) | set(BitSet) | others | all
+// `:others` is every core but the sender. The rest may include the sender. `:users` are the cores
+// that are in the space when the request is sent, so only a layer can say which they are.
+pub type Targets = core(Core) | set(BitSet) | others | all | users(Space)
 
 // A core that's listed twice is asked once.
 pub fn Targets.of(cores: [Core]) -> Targets {
   claim every sender: Core {
-    every core: Core { result.include(sender, core) == cores.has(core) }
+    every core: Core {
+      every space: Space? { result.include(sender, core, space) == cores.has(core) }
+    }
   }
 
   var set = BitSet.new()
@@ -26,21 +30,28 @@ pub fn Targets.fit(self, core_count: CoreCount) -> Bool {
   match self {
     :core(core) => core < core_count
     :set(set) => set.first_from(core_count) is none
-    :others | :all => true
+    :others | :all | :users(_) => true
   }
 }
 
-// Whether a core of the machine is one of these, when `sender` asks.
-pub spec fn Targets.include(self, sender: Int, core: Int) -> Bool {
+// A flush to a space's users has to be of that space, since no other is flushed when an absent core
+// comes back.
+pub fn Targets.accept(self, flush: Flush) -> Bool {
+  if self is :users(space) { flush.is_within(space) } else { true }
+}
+
+// Whether a core of the machine is one of these, when `sender` asks and the core is in `present`.
+pub spec fn Targets.include(self, sender: Int, core: Int, present: Space?) -> Bool {
   match self {
     :core(only) => core == only
     :set(set) => 0 <= core < max_cores and set.has(core)
     :others => core != sender
     :all => true
+    :users(space) => present == space
   }
 }
 
-// Visits each target once, in rising order.
+// Visits each target once, in rising order. For a space's users, see `Layer.each_target`.
 pub fn Targets.each(self, sender: Core, core_count: CoreCount, visit: fn(Core)) {
   var from: Size = 0
   while @first_from(from, sender, core_count) is some(core) {
@@ -51,8 +62,9 @@ pub fn Targets.each(self, sender: Core, core_count: CoreCount, visit: fn(Core)) 
 
 // Returns the lowest target that's numbered `from` or more.
 pub fn Targets.first_from(self, from: Size, sender: Core, core_count: CoreCount) -> Core? {
-  claim if result is some(core) { from <= core and @include(sender, core) }
-  claim every core in from..(result else core_count) { not @include(sender, core) }
+  claim self is not :users(_)
+  claim if result is some(core) { from <= core and @include(sender, core, none) }
+  claim every core in from..(result else core_count) { not @include(sender, core, none) }
 
   match self {
     :core(core) => if from <= core { core } else { none }
@@ -61,5 +73,6 @@ pub fn Targets.first_from(self, from: Size, sender: Core, core_count: CoreCount)
       core = if self is :others and from == sender { from + 1 } else { from }
       if core < core_count { core } else { none }
     }
+    :users(_) => panic("only a layer knows a space's users")
   }
 }

@@ -167,12 +167,12 @@ fn Machine.begin_step(edit self, id: StepId, step: Step) {
     }
     :work_masked(ticks) => @spend(core, :working_masked, ticks)
     :call(targets, ticks, mode) => {
-      targets.each(core, @cpus.size, _ => { target_count += 1 })
+      @layer.each_target(core, targets, _ => { target_count += 1 })
       @layer.call(core, targets, Call { function: id.index, argument: ticks }, mode)
       @send_signals(core)
     }
     :flush(targets, flush, mode) => {
-      targets.each(core, @cpus.size, target => {
+      @layer.each_target(core, targets, target => {
         target_count += 1
         @cpus[target].queued_flushes.push(id)
       })

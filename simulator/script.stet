@@ -47,6 +47,7 @@ pub data Options {
 pub type BadScript =
   | core_count(Size)
   | unknown_target(Core, Size)
+  | wrong_space(Core, Size)
   | not_during_stop(Core, Size)
   | unpaired_stop(Core, Size)
 
@@ -55,6 +56,7 @@ BadScript is Shown {
     match self {
       :core_count(count) => "a machine has 1 to {max_cores} cores, but there are {count} scripts"
       :unknown_target(core, step) => "core {core}, step {step}: the machine has no such target"
+      :wrong_space(core, step) => "core {core}, step {step}: this flush isn't of its users' space"
       :not_during_stop(core, step) => "core {core}, step {step}: this can't be done during a stop"
       :unpaired_stop(core, step) => "core {core}, step {step}: a stop needs exactly one release"
     }
@@ -68,6 +70,10 @@ pub fn validate(scripts: [Script]) fails BadScript {
     for index, step in script {
       if step is :call(targets, _, _) | :flush(targets, _, _) and not targets.fit(core_count) {
         fail :unknown_target(core, index)
+      }
+
+      if step is :flush(targets, flush, _) and not targets.accept(flush) {
+        fail :wrong_space(core, index)
       }
 
       if open_stop is not none and step is :call(_, _, _) | :sleep(_) | :stop {

@@ -1,5 +1,5 @@
 // Tries each of the layer's methods on a core in each state, and sees which of them panic.
-import crosscall { Call, Core, Layer, Targets }
+import crosscall { Call, Core, Flush, Layer, Pages, Space, Targets }
 import sim
 import tasks
 
@@ -125,4 +125,15 @@ test "a core that doesn't exist can't act, or be asked" {
   targets = each(Targets.core(2), Targets.of([1, 2]), Targets.of([64]))
   expect panics(layer, (edit scratch) => scratch.call(0, targets, job))
   expect panics(layer, (edit scratch) => scratch.flush(0, targets, :everything))
+}
+
+test "a flush to a space's users has to be of that space, even if it has none" {
+  layer = Layer.new(2, 1)
+  for space in [Space(1), 2] {
+    for flush in [Flush.pages(Pages { space, start: 0, end: 8 }), :space(space)] {
+      expect panics(layer, (edit scratch) => scratch.flush(0, :users(1), flush)) == (space != 1)
+    }
+  }
+
+  expect panics(layer, (edit scratch) => scratch.flush(0, :users(1), :everything))
 }

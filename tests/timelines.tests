@@ -54,6 +54,7 @@ fn is_target(targets: Targets, sender: Core, core: Core) -> Bool {
     :set(set) => set.has(core)
     :others => core != sender
     :all => true
+    :users(_) => panic("these scripts use no spaces")
   }
 }
 
