@@ -1,11 +1,16 @@
 // A slow, plain version of the layer. Each core has one list that can grow, no flush is merged
 // until it's handed over, and who waits for whom is found by searching.
-import crosscall { Call, Core, Counts, Layer, Mode, Targets }
+import crosscall { Call, Core, Counts, Flush, Layer, Mode, Pages, Space, Targets }
 import random
 
-type Kind = call(Int) | flush(u32) | stop
-type Told = run(Core, Int) | flush(Set<u32>) | wait | stand_still | proceed
+// A flush is of all of a space, or else of its first page.
+data PlainFlush { space: Space, is_whole: Bool }
+
+type Kind = call(Int) | flush(PlainFlush) | stop
+type Told = run(Core, Int) | flush(Set<PlainFlush>) | wait | stand_still | proceed
 type Place = outside | asleep | inside | still
+
+const spaces: List<Space> = [0, 1, 2, 3]
 
 data Request { sender: Core, kind: Kind, mode: Mode }
 
@@ -15,11 +20,16 @@ data PlainCore {
   inbox: List<Request> = [],
   batch: List<Request> = [],
   in_hand: List<Request> = [],
+  space: Space? = none,
+  // Each space that it keeps, with the turn when it last entered or left it.
+  kept: Map<Space, Int> = Map(),
+  missed: Set<Space> = Set(),
 }
 
 type PlainLayer {
   cores: List<PlainCore>,
   queue_size: Int,
+  kept_spaces: Int,
   stoppers: List<Core> = [],
   holder: Core? = none,
   counts: Counts = Counts {},
@@ -29,7 +39,10 @@ fn PlainLayer.send(edit self, targets: [Core], request: Request) {
   for core in targets {
     edit target = @cores[core]
     has_calls = target.inbox.any(other => other.kind is :call(_))
-    if request.kind is :flush(_) and target.inbox.any(other => other.kind == request.kind) {
+    if request.kind is :flush(flush)
+        and target.inbox.any(
+          other => other.kind is :flush(queued) and queued.space == flush.space
+        ) {
       @counts.flushes_merged += 1
     }
 
@@ -48,6 +61,48 @@ fn PlainLayer.send(edit self, targets: [Core], request: Request) {
         @counts.interrupts_sent += 1
       }
     }
+  }
+}
+
+fn PlainLayer.users(self, space: Space) -> List<Core> {
+  List<Core>.filled_by(@cores.size, i => i).filter(core => @cores[core].space == space)
+}
+
+fn PlainLayer.miss_flush(edit self, sender: Core, space: Space) {
+  for core, edit state in @cores {
+    if state.kept.has(space) and state.space != space {
+      state.missed.add(space)
+      if core != sender { @counts.saved_as_absent += 1 }
+    }
+  }
+}
+
+fn PlainCore.stop_keeping(edit self, space: Space) {
+  _ = @kept.swap_remove(space)
+  _ = @missed.swap_remove(space)
+}
+
+fn PlainLayer.switch(edit self, core: Core, to: Space?, turn: Int) {
+  edit state = @cores[core]
+  if state.space is some(left) { state.kept[left] = turn }
+  state.space = to
+  space = to else return
+  var to_flush = List<Space>()
+  if state.missed.has(space) {
+    _ = state.missed.swap_remove(space)
+    to_flush.push(space)
+  }
+
+  if not state.kept.has(space) and state.kept.size == @kept_spaces {
+    oldest = state.kept.entry_list().min_by(entry => entry.value)?.key else panic("it's full")
+    state.stop_keeping(oldest)
+    to_flush.push(oldest)
+  }
+
+  state.kept[space] = turn
+  for stale in to_flush {
+    flush = PlainFlush { space: stale, is_whole: true }
+    @send([core], Request { sender: core, kind: :flush(flush), mode: :no_wait })
   }
 }
 
@@ -92,10 +147,11 @@ fn PlainLayer.poll(edit self, core: Core) -> Told {
   edit state = @cores[core]
   if state.place is :still { return :stand_still }
   if state.batch.is_empty() {
-    var spaces = Set<u32>()
+    var flushes = Set<PlainFlush>()
     for request in replace(edit state.inbox, []) {
-      if request.kind is :flush(space) {
-        spaces.add(space)
+      if request.kind is :flush(flush) {
+        flushes.extend([flush, PlainFlush { ..flush, is_whole: false }])
+        if flush.is_whole and state.space != flush.space { state.stop_keeping(flush.space) }
         state.in_hand.push(request)
       } else if request.kind is :call(_)
           and state.batch.count(other => other.kind is :call(_)) == @queue_size {
@@ -106,7 +162,7 @@ fn PlainLayer.poll(edit self, core: Core) -> Told {
     }
 
     state.batch.sort_by(request => request.kind is :stop)
-    if not spaces.is_empty() { return :flush(spaces) }
+    if not flushes.is_empty() { return :flush(flushes) }
   }
 
   if state.batch.is_empty() {
@@ -129,7 +185,15 @@ fn PlainLayer.poll(edit self, core: Core) -> Told {
 fn poll_real(edit layer: Layer, core: Core) -> Told {
   match layer.poll(core) {
     :run(sender, call) => :run(sender, call.function)
-    :flush(set) => :flush(Set.of([u32(0), 1, 2, 3].filter(space => set.covers(space, 0))))
+    :flush(set) => {
+      var flushes = Set<PlainFlush>()
+      for space in spaces {
+        if set.covers(space, 0) { flushes.add(PlainFlush { space, is_whole: false }) }
+        if set.covers(space, 1) { flushes.add(PlainFlush { space, is_whole: true }) }
+      }
+
+      :flush(flushes)
+    }
     :wait => :wait
     :stand_still => :stand_still
     :proceed => :proceed
@@ -140,10 +204,11 @@ test "the layer tells each core just what the plain version does" (seed: u32) {
   var rng = random.new(seed)
   core_count = 1 + rng.below(6)
   queue_size = 1 + rng.below(3)
-  var layer = Layer.new(core_count, queue_size)
-  var plain = PlainLayer { cores: List.filled(core_count, PlainCore {}), queue_size }
+  kept_spaces = 1 + rng.below(4)
+  var layer = Layer.new(core_count, queue_size, kept_spaces)
+  var plain = PlainLayer { cores: List.filled(core_count, PlainCore {}), queue_size, kept_spaces }
   var interrupted = List<Core>()
-  for turn in 0..1000 {
+  for turn in 0..2000 {
     core = rng.below(core_count)
     if not plain.cores[core].in_hand.is_empty() {
       layer.finish(core)
@@ -164,6 +229,7 @@ test "the layer tells each core just what the plain version does" (seed: u32) {
     for other, state in plain.cores {
       expect interrupted.count(target => target == other) == Int(state.has_interrupt)
       expect layer.owes_answer(other) == plain.owes_answer(other)
+      expect layer.space_of(other) == state.space
     }
   }
 }
@@ -175,15 +241,24 @@ fn send_to_both(
   sender: Core,
   turn: Int,
 ) {
-  targets =
+  space = spaces[rng.below(spaces.size)]
+  picked =
     rng.sample(List<Core>.filled_by(plain.cores.size, i => i), 1 + rng.below(plain.cores.size))
+  targets = if rng.chance(0.4) { Targets.users(space) } else { Targets.of(picked) }
+  cores = if targets is :users(_) { plain.users(space) } else { picked }
   mode = Mode.all[rng.below(2)]
   choice = rng.below(10)
   plain.cores[sender].place = :inside
-  if choice < 3 {
-    space = u32(rng.below(4))
-    layer.flush(sender, Targets.of(targets), :space(space), mode)
-    plain.send(targets, Request { sender, kind: :flush(space), mode })
+  if rng.chance(0.4) {
+    to: Space? = if rng.chance(0.8) { space } else { none }
+    layer.switch(sender, to)
+    plain.switch(sender, to, turn)
+  } else if choice < 3 {
+    is_whole = rng.chance(0.5)
+    flush: Flush = if is_whole { :space(space) } else { :pages(Pages { space, start: 0, end: 1 }) }
+    layer.flush(sender, targets, flush, mode)
+    plain.send(cores, Request { sender, kind: :flush(PlainFlush { space, is_whole }), mode })
+    if targets is :users(_) { plain.miss_flush(sender, space) }
   } else if plain.stoppers.has(sender) {
     layer.release(sender)
     plain.stoppers.remove(0)
@@ -194,8 +269,8 @@ fn send_to_both(
 
     plain.announce_stop()
   } else if choice < 7 {
-    layer.call(sender, Targets.of(targets), Call { function: turn }, mode)
-    plain.send(targets, Request { sender, kind: :call(turn), mode })
+    layer.call(sender, targets, Call { function: turn }, mode)
+    plain.send(cores, Request { sender, kind: :call(turn), mode })
   } else if choice < 9 {
     expect layer.try_sleep(sender) == plain.cores[sender].inbox.is_empty()
     plain.cores[sender].place = if plain.cores[sender].inbox.is_empty() {
