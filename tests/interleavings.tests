@@ -1,10 +1,10 @@
-import crosscall { Core, Mode }
+import crosscall { Core, Mode, Space }
 import random
 import ./referee { Move, Referee, Request }
 
 // Tries every order of the cores' steps, as each core sends the requests in its plan.
-fn explore(plans: [List<Request>]) {
-  var todo: List<Referee> = [Referee.new(plans.size, 1)], visited = Set<Referee>()
+fn explore(plans: [List<Request>], kept_spaces: Int = 1) {
+  var todo: List<Referee> = [Referee.new(plans.size, 1, kept_spaces)], visited = Set<Referee>()
   while todo.pop() is some(referee) {
     var moves = referee.due_moves()
     for core, plan in plans {
@@ -37,6 +37,17 @@ fn requests_to(cores: [Core]) -> List<Request> {
   ]
 }
 
+fn requests_about(space: Space) -> List<Request> {
+  [
+    :call_users(space, :wait),
+    :call_users(space, :no_wait),
+    :flush_users(space, :wait),
+    :flush_users(space, :no_wait),
+    :switch(space),
+    :switch(none),
+  ]
+}
+
 test "the rules hold in every interleaving of two cores with two requests each" {
   set_time_limit(120s)
   first = requests_to([1])
@@ -61,11 +72,33 @@ test "the rules hold in every interleaving of three cores that all ask each othe
   }
 }
 
+test "the rules hold in every interleaving of an unmap with a core that leaves and comes back" {
+  set_time_limit(120s)
+  others = requests_to([1]) + requests_about(1)
+  for kept_spaces in [1, 2] {
+    for away in [Request.switch(2), :switch(none), :sleep] {
+      mover: List<Request> = [:switch(1), away, :switch(1)]
+      for other in others {
+        explore([[other, :flush_users(1, :wait)], mover], kept_spaces)
+        explore([[:flush_users(1, :wait), other], mover], kept_spaces)
+      }
+    }
+  }
+}
+
+test "the rules hold in every interleaving of an unmap, a move and a third core's request" {
+  set_time_limit(120s)
+  for third in requests_to([0, 1]) + requests_about(1) {
+    explore([[:flush_users(1, :wait)], [:switch(1), :switch(2), :switch(1)], [third]], 2)
+  }
+}
+
 test "the rules hold on long random runs" (seed: u32) {
   var rng = random.new(seed)
   core_count = 1 + rng.below(12)
   eagerness = rng.float()
-  var referee = Referee.new(core_count, 1 + rng.below(3))
+  var referee = Referee.new(core_count, 1 + rng.below(3), 1 + rng.below(3))
+  space_chance = each(0.0, 0.6)
   for _ in 0..2000 {
     due = referee.due_moves()
     core = rng.below(core_count)
@@ -75,7 +108,14 @@ test "the rules hold on long random runs" (seed: u32) {
         if rng.chance(0.3) { targets.push(target) }
       }
 
-      request = rng.choice(requests_to(targets)) else panic("there are requests")
+      is_about_space = rng.chance(space_chance)
+      requests = if is_about_space {
+        requests_about(u32(rng.below(4)))
+      } else {
+        requests_to(targets)
+      }
+
+      request = rng.choice(requests) else panic("there are requests")
       if referee.may_send(core, request) { referee.play(:send(core, request)) }
     } else if rng.chance(0.05) and not due.has(:finish(core)) {
       referee.play(:poll_unprompted(core))

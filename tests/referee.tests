@@ -1,9 +1,16 @@
 // Drives a layer one step at a time, and holds it to the rules in NOTES.md. The referee knows only
 // what was asked and what each core was told, and nothing of queues or batches.
-import crosscall { Call, Core, Layer, Mode, Pages, Targets }
+import crosscall { Call, Core, Layer, Mode, Pages, Space, Targets }
 import ../protocol/layer { forget_history }
 
-pub type Request = call(List<Core>, Mode) | flush(List<Core>, Mode) | stop | sleep
+pub type Request =
+  | call(List<Core>, Mode)
+  | flush(List<Core>, Mode)
+  | call_users(Space, Mode)
+  | flush_users(Space, Mode)
+  | switch(Space?)
+  | stop
+  | sleep
 
 pub type Move =
   | send(Core, Request)
@@ -20,6 +27,7 @@ data Debt {
   sender: Core,
   number: Int,
   is_call: Bool,
+  space: Space = 0,
   mode: Mode,
   is_begun: Bool = false,
   has_sender_resumed: Bool = false,
@@ -31,19 +39,27 @@ data Observed {
   wants_stop: Bool = false,
   sent: Int = 0,
   debts: List<Debt> = [],
+  space: Space? = none,
+  // The spaces that it may have pages of, and the flushes of those that it was no target of.
+  cached: List<Space> = [],
+  stale: List<Pages> = [],
 }
 
 pub type Referee { layer: Layer, cores: List<Observed>, holder: Core? = none }
 
-pub fn Referee.new(core_count: Int, queue_size: Int) -> Referee {
-  Referee { layer: Layer.new(core_count, queue_size), cores: List.filled(core_count, Observed {}) }
+pub fn Referee.new(core_count: Int, queue_size: Int, kept_spaces: Int) -> Referee {
+  Referee {
+    layer: Layer.new(core_count, queue_size, kept_spaces),
+    cores: List.filled(core_count, Observed {}),
+  }
 }
 
 pub fn Referee.forget_history(edit self) { forget_history(edit @layer) }
 pub fn Referee.sent_by(self, core: Core) -> Int { @cores[core].sent }
 
 pub fn Referee.may_send(self, core: Core, request: Request) -> Bool {
-  @cores[core].doing is :task and (@holder != core or request is :flush(_, _))
+  @cores[core].doing is :task
+    and (@holder != core or request is :flush(_, _) | :flush_users(_, _) | :switch(_))
 }
 
 // The moves that a healthy machine makes sooner or later. The layer can't count on any other.
@@ -63,6 +79,7 @@ pub fn Referee.due_moves(self) -> List<Move> {
 }
 
 pub fn Referee.play(edit self, move: Move) {
+  outsiders = @outsiders(move)
   match move {
     :send(core, request) => @send(core, request)
     :poll(core) | :poll_unprompted(core) => @poll(core)
@@ -92,25 +109,64 @@ pub fn Referee.play(edit self, move: Move) {
     if @cores[core].doing is :waiting { @cores[core].doing = :polling }
   }
 
+  expect @outsiders(move) == outsiders  // Rule 9.
   @check_stop()
   if @due_moves().is_empty() { @check_nothing_is_stuck() }
+}
+
+// If the move asks a space's users, returns how each core outside that space stands, but the
+// sender.
+fn Referee.outsiders(self, move: Move) -> List<(Doing, Bool, Bool)> {
+  :send(sender, :call_users(space, _) | :flush_users(space, _)) = move else return []
+  var outsiders = List<(Doing, Bool, Bool)>()
+  for core, seen in @cores {
+    if core == sender or seen.space == space { continue }
+    outsiders.push((seen.doing, seen.has_interrupt, @layer.owes_answer(core)))
+  }
+
+  outsiders
 }
 
 fn Referee.send(edit self, sender: Core, request: Request) {
   number = @cores[sender].sent
   @cores[sender].sent += 1
   @cores[sender].doing = :polling
+  call = Call { function: number, argument: sender }
   match request {
     :call(cores, mode) => {
-      @layer.call(sender, Targets.of(cores), Call { function: number, argument: sender }, mode)
+      @layer.call(sender, Targets.of(cores), call, mode)
       for core in cores {
         @cores[core].debts.push(Debt { sender, number, is_call: true, mode })
       }
     }
     :flush(cores, mode) => {
-      debt = Debt { sender, number, is_call: false, mode }
+      debt = Debt { sender, number, is_call: false, space: u32(sender), mode }
       @layer.flush(sender, Targets.of(cores), :pages(debt.pages()), mode)
       for core in cores { @cores[core].debts.push(debt) }
+    }
+    :call_users(space, mode) => {
+      @layer.call(sender, :users(space), call, mode)
+      for edit seen in @cores {
+        if seen.space == space {
+          seen.debts.push(Debt { sender, number, is_call: true, mode })
+        }
+      }
+    }
+    :flush_users(space, mode) => {
+      debt = Debt { sender, number, is_call: false, space, mode }
+      @layer.flush(sender, :users(space), :pages(debt.pages()), mode)
+      for edit seen in @cores {
+        if seen.space == space {
+          seen.debts.push(debt)
+        } else if seen.cached.has(space) {
+          seen.stale.push_unique(debt.pages())
+        }
+      }
+    }
+    :switch(space) => {
+      @layer.switch(sender, space)
+      @cores[sender].space = space
+      if space is some(entered) { @cores[sender].cached.push_unique(entered) }
     }
     :stop => {
       @layer.stop(sender)
@@ -120,10 +176,10 @@ fn Referee.send(edit self, sender: Core, request: Request) {
   }
 }
 
-// Each flush is of a page of its own, and only some of those are neighbors.
+// Each of a sender's flushes is of a page of its own, and only some of those are neighbors.
 fn Debt.pages(self) -> Pages {
   start = u64(@number * 3 / 2)
-  Pages { space: u32(@sender), start, end: start + 1 }
+  Pages { space: @space, start, end: start + 1 }
 }
 
 fn Referee.poll(edit self, core: Core) {
@@ -135,6 +191,7 @@ fn Referee.poll(edit self, core: Core) {
       expect debt.is_call and call == Call { function: debt.number, argument: sender }
       debt.is_begun = true
       expect not seen.debts.any(owed => owed.has_sender_resumed)
+      seen.check_cache()
       seen.doing = :calling
     }
     :flush(flushes) => {
@@ -144,6 +201,10 @@ fn Referee.poll(edit self, core: Core) {
         debt.is_begun = true
       }
 
+      seen.stale.retain(pages => not flushes.covers(pages.space, pages.start))
+
+      // No range that the referee sends comes near this page.
+      seen.cached.retain(space => seen.space == space or not flushes.covers(space, 1 << 40))
       seen.doing = :flushing
     }
     :wait | :stand_still => seen.doing = :waiting
@@ -151,9 +212,13 @@ fn Referee.poll(edit self, core: Core) {
   }
 }
 
+// Rule 8, for a core that was no target. Those that were have debts.
+fn Observed.check_cache(self) { expect not @stale.any(pages => @space == pages.space) }
+
 // Rule 1.
 fn Referee.resume(edit self, core: Core) {
   expect @cores[core].debts.is_empty()
+  @cores[core].check_cache()
   @cores[core].doing = :task
   for edit target in @cores {
     for edit debt in target.debts {
