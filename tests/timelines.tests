@@ -1,6 +1,6 @@
 // Runs random scripts at random costs, and checks the report against the timeline and the rules.
 import crosscall {
-  Core, Costs, Mode, Options, Pages, Report, Script, Span, Step, StepId, Targets, Timing,
+  Core, Costs, Mode, Options, Pages, Report, Script, Space, Span, Step, StepId, Targets, Timing,
 }
 import random { Rng }
 
@@ -54,7 +54,7 @@ fn is_target(targets: Targets, sender: Core, core: Core) -> Bool {
     :set(set) => set.has(core)
     :others => core != sender
     :all => true
-    :users(_) => panic("these scripts use no spaces")
+    :users(_) => panic("users_of has to name these first")
   }
 }
 
@@ -174,6 +174,88 @@ fn check_stop(report: Report, id: StepId, script: Script) {
       expect span.phase is :still | :asleep | :overhead
     }
   }
+}
+
+// Moves the cores among three spaces, and sends about half of the requests to a space's users.
+fn random_input_with_spaces(seed: u32, hang_chance: F64) -> (List<Script>, Options) {
+  (plain_scripts, options) = random_input(seed, hang_chance)
+  var rng = random.new(~seed), scripts = List<Script>()
+  for plain in plain_scripts {
+    var script = Script()
+    for step in plain {
+      if rng.chance(0.4) {
+        script.push(:switch(rng.choice([some(Space(0)), 1, 2, none]) else none))
+      }
+
+      space = u32(rng.below(3))
+      pages = Pages { space, start: 0, end: 1 }
+      script.push(match (step, rng.chance(0.5)) {
+        (:call(_, ticks, mode), true) => :call(:users(space), ticks, mode)
+        (:flush(_, _, mode), true) => :flush(:users(space), :pages(pages), mode)
+        else => step
+      })
+    }
+
+    scripts.push(script)
+  }
+
+  (scripts, Options { ..options, kept_spaces: 1 + rng.below(3) })
+}
+
+// Works out from the timings which cores were in the space when this step began. This is none if
+// another core entered or left it in that very tick, since the timings can't say which came first.
+fn users_of(scripts: [Script], report: Report, id: StepId, space: Space) -> List<Core>? {
+  sent = report.timings[id.core][id.index].started
+  var users = List<Core>()
+  for core, timings in report.timings {
+    var is_in = false
+    for index, timing in timings {
+      if timing.started > sent or (core == id.core and index == id.index) { break }
+      :switch(to) = scripts[core][index] else continue
+      if core != id.core and timing.started == sent and is_in != (to == space) { return none }
+      is_in = to == space
+    }
+
+    if is_in { users.push(core) }
+  }
+
+  users
+}
+
+test "a request to a space's users has the times of one to the cores that were in it" (seed: u32) {
+  (scripts, options) = random_input_with_spaces(seed, each(0.0, 0.2))
+  report = crosscall.run(scripts, options)
+  for core, timings in report.timings {
+    for index, timing in timings {
+      id = StepId { core, index }
+      step = scripts[core][index]
+      if step is :stop { check_stop(report, id, scripts[core]) }
+      :call(:users(space), _, _) | :flush(:users(space), _, _) = step else continue
+      users = users_of(scripts, report, id, space) else continue
+      if users.is_empty() {
+        expect timing.completed == timing.resumed
+        expect not report.timeline.any(span => span.phase == :calling(id))
+      } else if step is :call(_, ticks, mode) {
+        check_call(report, id, Targets.of(users), ticks, mode)
+      } else if step is :flush(_, _, mode) {
+        check_flush(report, id, Targets.of(users), mode)
+      }
+    }
+  }
+}
+
+test "with spaces too, only a hung core keeps a step from completing, or is named" (seed: u32) {
+  (scripts, options) = random_input_with_spaces(seed, each(0.0, 0.2))
+  report = crosscall.run(scripts, options)
+  expect report.unanswered.all(core => is_hung(scripts, report, core))
+  for core, timings in report.timings {
+    for index, timing in timings {
+      is_over = timing.resumed is not none and timing.completed is not none
+      expect is_over or scripts[core][index] is :hang or not report.unanswered.is_empty()
+    }
+  }
+
+  check_delayed_run(scripts, options, 7, report)
 }
 
 test "a step that never completes has a hung core to blame, and no other is named" (seed: u32) {
