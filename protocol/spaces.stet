@@ -15,29 +15,63 @@ pub type KeptSpaces {
   slots: List<Absence>,
   size: Size = 0,
 } where size <= slots.size
+  // It keeps no more spaces than it may, and none of them twice.
+  claim @size + Int(@present is not none) <= @slots.size and @slots.size > 0
+  claim every i in 0..@size {
+    @slots[i].space != @present and every j in 0..i { @slots[j].space != @slots[i].space }
+  }
+
+pub spec fn KeptSpaces.is_absent_from(self, space: Space) -> Bool {
+  any i in 0..@size { @slots[i].space == space }
+}
+
+pub spec fn KeptSpaces.has_missed(self, space: Space) -> Bool {
+  any i in 0..@size { @slots[i].space == space and @slots[i].has_missed }
+}
+
+pub spec fn KeptSpaces.keeps(self, space: Space) -> Bool {
+  @present == space or @is_absent_from(space)
+}
+
+// Whether the core still keeps this space if it did, and still knows if it missed a flush there.
+pub spec fn KeptSpaces.remembers(self, was: KeptSpaces, space: Space) -> Bool {
+  (if was.keeps(space) { @keeps(space) }) and (if was.has_missed(space) { @has_missed(space) })
+}
 
 pub fn KeptSpaces.new(capacity: KeptCount) -> KeptSpaces {
+  claim result.present is none
+
   KeptSpaces { slots: List.filled(capacity, Absence { space: 0 }) }
 }
 
 // Returns a space that the core now has to flush all of: the one that it came back to, if it missed
 // a flush there, or the one that it dropped to make room.
 pub fn KeptSpaces.switch(edit self, to: Space?) -> Space? {
-  if replace(edit @present, to) is some(left) {
+  claim @present == to
+  claim every space: Space { result == space or @remembers(old self, space) }
+
+  if @present.take() is some(left) {
     @slots[@size] = Absence { space: left }
     @size += 1
   }
 
   space = try to
+  var stale: Space? = none
   if @find(space) is some(at) {
-    return if @remove(at).has_missed { space } else { none }
+    if @remove(at).has_missed { stale = space }
+  } else if @size == @slots.size {
+    stale = @remove(0).space
   }
 
-  if @size == @slots.size { @remove(0).space } else { none }
+  @present = space
+  stale
 }
 
 // Notes a flush to the space's users. Returns true if the core keeps that space but isn't in it.
 pub fn KeptSpaces.miss_flush(edit self, space: Space) -> Bool {
+  claim result == (old self).is_absent_from(space) and result == @has_missed(space)
+  claim @present == old @present and every other: Space { @remembers(old self, other) }
+
   at = @find(space) else return false
   @slots[at].has_missed = true
   true
@@ -45,14 +79,15 @@ pub fn KeptSpaces.miss_flush(edit self, space: Space) -> Bool {
 
 // Stops keeping each space that these flushes leave nothing of, unless the core is in it.
 pub fn KeptSpaces.drop_flushed(edit self, flushes: FlushSet) {
-  var kept: Size = 0
-  for at in 0..@size {
-    if flushes.covers_all_of(@slots[at].space) { continue }
-    @slots[kept] = @slots[at]
-    kept += 1
-  }
+  claim @present == old @present
+  claim every space: Space { flushes.covers_all_of(space) or @remembers(old self, space) }
 
-  @size = kept
+  for at in reverse 0..@size {
+    invariant @present == old @present
+    invariant every space: Space { flushes.covers_all_of(space) or @remembers(old self, space) }
+
+    if flushes.covers_all_of(@slots[at].space) { _ = @remove(at) }
+  }
 }
 
 fn KeptSpaces.find(self, space: Space) -> Size? {
@@ -61,9 +96,19 @@ fn KeptSpaces.find(self, space: Space) -> Size? {
 
 fn KeptSpaces.remove(edit self, at: Size) -> Absence {
   require at < @size
+  claim result == old @slots[at] and not @is_absent_from(result.space)
+  claim @size == old @size - 1 and @slots.size == old @slots.size and @present == old @present
+  claim every i in 0..@size { @slots[i] == old @slots[i + Int(i >= at)] }
+  claim every space: Space { space == result.space or @remembers(old self, space) }
 
   removed = @slots[at]
   @size -= 1
-  for later in at..@size { @slots[later] = @slots[later + 1] }
+  for later in at..@size {
+    invariant @slots.size == old @slots.size
+    invariant every i in 0..@slots.size { @slots[i] == old @slots[i + Int(at <= i < later)] }
+
+    @slots[later] = @slots[later + 1]
+  }
+
   removed
 }
