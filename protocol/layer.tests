@@ -292,7 +292,7 @@ test "a flush of any kind is handed over as it was sent" {
 // Returns a move that doesn't misuse the layer.
 fn fair_move(layer: Layer, edit rng: Rng) -> Move {
   core = rng.below(layer.core_count())
-  targets = [Targets.all, :others, :core(0), Targets.of([0, core])][rng.below(4)]
+  targets = [Targets.all, :others, :core(0), Targets.of([0, core]), :users(1)][rng.below(5)]
   mode = Mode.all[rng.below(2)]
   var moves: List<Move> = [:next_interrupt, :next_nudge]
   is_busy = layer.cores[core].activity is :calling(_, _) | :flushing(_)
@@ -301,6 +301,7 @@ fn fair_move(layer: Layer, edit rng: Rng) -> Move {
   if layer.is_running(core) {
     page = u64(rng.below(4))
     moves.push(:flush(core, targets, pages(page, page + 1), mode))
+    moves.push(:switch(core, [some(Space(1)), 2, 3, none][rng.below(4)]))
     if layer.stopped_by() == core {
       moves.push(:release(core))
     } else {
@@ -314,8 +315,8 @@ fn fair_move(layer: Layer, edit rng: Rng) -> Move {
 // The laws are proved only for runs that don't panic, so this shows that fair ones don't.
 test "the laws' runs get to their end" (seed: u32) {
   var rng = random.new(seed), moves = List<Move>()
-  (core_count, queue_size) = (1 + rng.below(4), 1 + rng.below(2))
-  var layer = Layer.new(core_count, queue_size)
+  (core_count, queue_size, kept_spaces) = (1 + rng.below(4), 1 + rng.below(2), 1 + rng.below(2))
+  var layer = Layer.new(core_count, queue_size, kept_spaces)
   for _ in 0..500 {
     move = fair_move(layer, edit rng)
     _ = play(edit layer, move)
@@ -323,10 +324,10 @@ test "the laws' runs get to their end" (seed: u32) {
   }
 
   (sender, target) = (rng.below(core_count), rng.below(core_count))
-  expect places_are_known(core_count, queue_size, moves, target)
-  expect calls_keep_the_rules(core_count, queue_size, moves, target)
-  expect flushes_keep_the_rules(core_count, queue_size, moves, sender, target, 1, 0)
+  expect places_are_known(core_count, queue_size, kept_spaces, moves, target)
+  expect calls_keep_the_rules(core_count, queue_size, kept_spaces, moves, target)
+  expect flushes_keep_the_rules(core_count, queue_size, kept_spaces, moves, sender, target, 1, 0)
   if sender != target {
-    expect stops_keep_the_rules(core_count, queue_size, moves, sender, target)
+    expect stops_keep_the_rules(core_count, queue_size, kept_spaces, moves, sender, target)
   }
 }
