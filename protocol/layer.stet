@@ -141,6 +141,13 @@ pub type Layer {
     every core, kept in @spaces { kept.present == old @spaces[core].present }
   }
 
+  // No space that a core keeps is forgotten, nor any flush that it missed, until it's flushed.
+  claim every pub method except [switch, poll] {
+    every core, kept in @spaces {
+      every space: Space { kept.remembers(old @spaces[core], space) }
+    }
+  }
+
   // No request for a stop is forgotten, or made up.
   claim every pub method except [stop, poll] {
     every core: Core {
@@ -362,6 +369,13 @@ pub fn Layer.flush(edit self, sender: Core, targets: Targets, flush: Flush, mode
     }
   }
 
+  // Each core that keeps the users' space, and isn't one of them, has now missed a flush there.
+  claim if targets is :users(space) {
+    every core, kept in @spaces {
+      if old @spaces[core].is_absent_from(space) { kept.has_missed(space) }
+    }
+  }
+
   // A sender that waits is held up by each target that isn't bound to flush first.
   claim if (old self).are_batches_sound() {
     every core, state in @cores {
@@ -439,6 +453,16 @@ pub fn Layer.switch(edit self, core: Core, space: Space?) {
     state.flushes == was.flushes
       or (other == core
         and any stale: Space { state.flushes.is_merge_of(was.flushes, :space(stale)) })
+  }
+
+  // The core forgets a space, or that it missed a flush there, only if it's bound to flush it all.
+  claim if (old self).are_batches_sound() {
+    every other, kept in @spaces {
+      every known: Space {
+        kept.remembers(old @spaces[other], known)
+          or (@cores[other].must_flush_first() and @cores[other].flushes.covers_all_of(known))
+      }
+    }
   }
 
   @enter(core)
@@ -608,6 +632,14 @@ pub fn Layer.poll(edit self, core: Core) -> Next {
     (other == core and result is :flush(_)) or state.flushes == old @cores[other].flushes
   }
 
+  // It forgets a space, or that it missed a flush there, only on being handed a flush of it all.
+  claim every other, kept in @spaces {
+    every space: Space {
+      kept.remembers(old @spaces[other], space)
+        or (other == core and result is :flush(set) and set.covers_all_of(space))
+    }
+  }
+
   // A flush answers just those who asked before it was handed over.
   claim every other, state in @cores {
     was = old @cores[other]
@@ -745,9 +777,14 @@ fn Layer.first_target(self, from: Size, sender: Core, targets: Targets) -> Core?
 }
 
 fn Layer.pass_over_absent(edit self, sender: Core, space: Space) {
-  claim every core, kept in @spaces { kept.present == old @spaces[core].present }
+  claim every core, kept in @spaces { kept.has_missed_one_more(old @spaces[core], space) }
 
   for core in 0..@spaces.size {
+    invariant every other, kept in @spaces {
+      was = old @spaces[other]
+      if other < core { kept.has_missed_one_more(was, space) } else { kept == was }
+    }
+
     is_absent = @spaces[core].miss_flush(space)
     if is_absent and core != sender { @counts.saved_as_absent += 1 }
   }

@@ -38,6 +38,14 @@ pub spec fn KeptSpaces.remembers(self, was: KeptSpaces, space: Space) -> Bool {
   (if was.keeps(space) { @keeps(space) }) and (if was.has_missed(space) { @has_missed(space) })
 }
 
+// Whether all that has changed is that the core, if it's absent from this space, has missed a
+// flush.
+pub spec fn KeptSpaces.has_missed_one_more(self, was: KeptSpaces, space: Space) -> Bool {
+  @present == was.present
+    and @has_missed(space) == was.is_absent_from(space)
+    and every other: Space { @remembers(was, other) }
+}
+
 pub fn KeptSpaces.new(capacity: KeptCount) -> KeptSpaces {
   claim result.present is none
 
@@ -69,8 +77,7 @@ pub fn KeptSpaces.switch(edit self, to: Space?) -> Space? {
 
 // Notes a flush to the space's users. Returns true if the core keeps that space but isn't in it.
 pub fn KeptSpaces.miss_flush(edit self, space: Space) -> Bool {
-  claim result == (old self).is_absent_from(space) and result == @has_missed(space)
-  claim @present == old @present and every other: Space { @remembers(old self, other) }
+  claim result == (old self).is_absent_from(space) and @has_missed_one_more(old self, space)
 
   at = @find(space) else return false
   @slots[at].has_missed = true
