@@ -788,11 +788,6 @@ fn Layer.pass_over_absent(edit self, sender: Core, space: Space) {
   claim every core, kept in @spaces { kept.has_missed_one_more(old @spaces[core], space) }
 
   for core in 0..@spaces.size {
-    invariant every other, kept in @spaces {
-      was = old @spaces[other]
-      if other < core { kept.has_missed_one_more(was, space) } else { kept == was }
-    }
-
     is_absent = @spaces[core].miss_flush(space)
     if is_absent and core != sender { @counts.saved_as_absent += 1 }
   }

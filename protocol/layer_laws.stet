@@ -114,6 +114,7 @@ pub fn calls_keep_the_rules(
   var asked = List<Entry>()
   var running: Entry? = none
   for move in moves {
+    // A caller's wait is known to cover its call only in a sound layer.
     invariant layer.cores.size == core_count and layer.are_waits_sound()
     invariant asked == calls_for(layer.cores, target)
     invariant if running is some(entry) {

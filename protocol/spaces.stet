@@ -90,9 +90,6 @@ pub fn KeptSpaces.drop_flushed(edit self, flushes: FlushSet) {
   claim every space: Space { flushes.covers_all_of(space) or @remembers(old self, space) }
 
   for at in reverse 0..@size {
-    invariant @present == old @present
-    invariant every space: Space { flushes.covers_all_of(space) or @remembers(old self, space) }
-
     if flushes.covers_all_of(@slots[at].space) { _ = @remove(at) }
   }
 }
@@ -110,12 +107,6 @@ fn KeptSpaces.remove(edit self, at: Size) -> Absence {
 
   removed = @slots[at]
   @size -= 1
-  for later in at..@size {
-    invariant @slots.size == old @slots.size
-    invariant every i in 0..@slots.size { @slots[i] == old @slots[i + Int(at <= i < later)] }
-
-    @slots[later] = @slots[later + 1]
-  }
-
+  for later in at..@size { @slots[later] = @slots[later + 1] }
   removed
 }
