@@ -9,18 +9,19 @@ None.
 3. Merging or deferring a flush never leaves a page unflushed.
 4. While my stop is in force, no other core does anything, and no other stop is in force.
 5. Cores that keep answering never trap each other, however full their queues are.
-6. No core is sent an interrupt while it has one pending, and no request is stranded for want of one.
+6. No core is sent an interrupt while it has one pending, and no request is stranded for want of
+   one.
 7. A run names every core that failed to answer, and none that was only kept waiting by it.
-8. Once my wait for a flush to a space's users ends, no core runs a task or a call in that space with
-   any of those pages cached from before I asked, however the cores switch, sleep or stop.
-9. A request to a space's users never disturbs or waits for a core that was outside that space when I
-   sent it.
+8. Once my wait for a flush to a space's users ends, no core runs a task or a call in that space
+   with any of those pages cached from before I asked, however the cores switch, sleep or stop.
+9. A request to a space's users never disturbs or waits for a core that was outside that space when
+   I sent it.
 
 ## Other rules
 - Nothing times out. A caller whose target never answers waits for good. A stop that one core never
   joins doesn't come into force, and the cores that joined it stay still.
-- Flushes are compatible if one flush replaces them exactly: ranges of one address space that overlap
-  or touch, and any flush with one that contains it.
+- Flushes are compatible if one flush replaces them exactly: ranges of one address space that
+  overlap or touch, and any flush with one that contains it.
 - Memory stays preallocated however large the machine and its options are. One that doesn't fit ends
   the program, and isn't a `BadScript`.
 - A full queue makes its sender wait for room, even with `:no_wait`. Senders get room in the order
@@ -29,8 +30,8 @@ None.
 - A core keeps eight separate flushes. A ninth is widened to its address space if that frees a slot,
   and otherwise to everything.
 - A core may be its own target. That takes no interrupt, and isn't counted as one saved.
-- An interrupt arrives even if its core has served the request by then, and wakes that core if it has
-  since gone to sleep.
+- An interrupt arrives even if its core has served the request by then, and wakes that core if it
+  has since gone to sleep.
 - A call that's running can't send requests of its own.
 - Stops are granted in the order that they were asked for. Calls that were already queued when a
   stop's turn came run before it's in force. One that was waiting for room may be left until after.
@@ -45,8 +46,8 @@ None.
   there too, even in the middle of a task, a call or a flush.
 - Within one tick, cores act from the lowest number up, and then interrupts arrive.
 - A step that would end at or after the largest Int never ends.
-- A core is in a space from when its switch begins until its next one begins, even while it sleeps or
-  stands still. So a call that it serves during a switch runs in the new space.
+- A core is in a space from when its switch begins until its next one begins, even while it sleeps
+  or stands still. So a call that it serves during a switch runs in the new space.
 - A switch costs nothing of its own, but the core serves its queue before going on, even if it's
   already in that space.
 - A switch's flush is merged, counted and timed as if the core had sent it to itself. So a deadline
@@ -55,10 +56,12 @@ None.
   place. Being in none takes no place.
 - A core stops keeping a space that it isn't in when it's handed a flush of all of that space or of
   everything, however that was merged or widened. No range counts, since none holds the last page.
-- A space's users are the cores that are in it when the request is sent, and they stay its targets if
-  they switch away. With none, the request completes when its sender resumes, as for an empty set.
-- A core that keeps a space but isn't in it misses each flush to the users, whether or not that waits,
-  and even if it's the sender. It flushes the whole space once if it comes back while it keeps it.
+- A space's users are the cores that are in it when the request is sent, and they stay its targets
+  if they switch away. With none, the request completes when its sender resumes, as for an empty
+  set.
+- A core that keeps a space but isn't in it misses each flush to the users, whether or not that
+  waits, and even if it's the sender. It flushes the whole space once if it comes back while it
+  keeps it.
 - Each flush to the users counts one interrupt as saved for each absent core but the sender. A call
   counts none.
 - A stop holds up a request to a space's users as it does any other, wherever the stop's sender is.

@@ -5,7 +5,10 @@ something, to flush something or to stand still.
 
 - Each core has a queue of preallocated entries. It's sent an interrupt only if it has none pending
   and isn't already watching its queue.
-- Compatible flushes merge. A sleeping core isn't woken for one, and catches up before its next task.
+- Compatible flushes merge. A sleeping core isn't woken for one, and catches up before its next
+  task.
+- A request can go to just the cores that are in an address space. One that has left catches up when
+  it comes back.
 - A waiting caller keeps serving its own queue, so two callers can't trap each other.
 - Whole-machine stops take turns, and hold any core that wakes in the middle of one.
 
@@ -50,20 +53,52 @@ fn main() {
 | `:work(ticks)`, `:work_masked(ticks)` | Runs a task, with interrupts on or off. |
 | `:call(targets, ticks, mode)` | Has each target run a call that takes this long. |
 | `:flush(targets, flush, mode)` | Has each target flush `:pages(…)`, `:space(id)` or `:everything`. |
-| `:stop`, `:release` | Stops the machine, and lets it go. In between it may work and flush. |
+| `:switch(space)`, `:switch(none)` | Moves to an address space, or to none for kernel work. |
+| `:stop`, `:release` | Stops the machine, and lets it go. In between it may work, flush and switch. |
 | `:sleep(ticks)` | Sleeps. A call wakes it for just long enough to serve its queue. |
 | `:hang` | Locks up for good. |
 
-Targets are `:core(n)`, `:others`, `:all` or `Targets.of([1, 3])`, and a mode is `:wait` or
-`:no_wait`. [Options](simulator/script.stet) set the costs, the size of the queues and a deadline,
-and can add a timeline to the [Report](simulator/report.stet). Nothing times out: a caller whose
-target hangs never resumes, and the report names that target.
+Targets are `:core(n)`, `:others`, `:all`, `Targets.of([1, 3])` or `:users(space)`, and a mode is
+`:wait` or `:no_wait`. [Options](simulator/script.stet) set the costs, the size of the queues, how
+many spaces a core keeps and a deadline, and can add a timeline to the
+[Report](simulator/report.stet). Nothing times out: a caller whose target hangs never resumes, and
+the report names that target.
+
+## Unmapping pages
+
+`:users(space)` are the cores that are in that space when the request is sent. A flush to them has
+to be of that space. Here a thread of space 1 moves from core 1 to core 2 before an unmap:
+
+```stet
+import local/crosscall { Pages, Step }
+
+fn main() {
+  unmap = Step.flush(:users(1), :pages(Pages { space: 1, start: 0, end: 8 }), :wait)
+  report = crosscall.run([
+    [:switch(1), :work(1000), unmap],
+    [:switch(1), :work(500), :switch(2), :work(4500), :switch(1)],  // It leaves this core,
+    [:work(500), :switch(1), :work(5000)],                          // and goes on here.
+    [:switch(2), :work(5000)],
+  ])
+
+  if report.timings[0][2].resumed is some(time) { Console.print("unmapped at {time}") }  // 2100
+  Console.print("interrupts sent: {report.counts.interrupts_sent}")  // 1, to core 2
+  Console.print("saved as absent: {report.counts.saved_as_absent}")  // 1, for core 1
+  if report.timings[1][4].resumed is some(time) { Console.print("core 1 back at {time}") }  // 5600
+}
+```
+
+Core 1 still keeps pages of space 1, but it's absent, so the unmap leaves it alone. It flushes the
+whole space when it switches back at 5000. Core 3 was never in the space, and does nothing.
+
+A core keeps up to `kept_spaces` spaces, six by default, counting the one that it's in. To make room
+for another, it flushes the one that it left longest ago.
 
 ## Driving the layer yourself
 
 `Layer` is the protocol alone, for an emulator or a scheduler of your own. Each method is one atomic
-step, so it isn't for real threads. After a core sends a request, takes an interrupt or wakes, it
-polls until it's told to proceed.
+step, so it isn't for real threads. After a core sends a request, switches spaces, takes an
+interrupt or wakes, it polls until it's told to proceed.
 
 ```stet
 import local/crosscall { Call, Core, Layer }
@@ -95,34 +130,46 @@ fn main() {
 }
 ```
 
-[protocol/layer.stet](protocol/layer.stet) describes the rest, such as `flush`, `try_sleep`, `stop`,
-`release` and `owes_answer`.
+[protocol/layer.stet](protocol/layer.stet) describes the rest, such as `flush`, `switch`,
+`space_of`, `try_sleep`, `stop`, `release` and `owes_answer`.
 
 ## Speed and size
 
 In bench/main.stet, a call's round trip through the layer takes about 20 ns. A whole run takes 60 to
 220 ns for each target of a request, on 8 to 8,192 cores. A layer takes 4 bytes for each pair of
 cores. That's 4 MB for 1,024 cores, and 16 GB for the most that it can number, 65,536. Each core's
-queue adds about 20 bytes for each entry. All of it is allocated at the start, and a layer that
-doesn't fit in memory ends the program.
+queue adds about 20 bytes for each entry, and each space that it can keep adds 8. All of it is
+allocated at the start, however many spaces are used, and a layer that doesn't fit in memory ends
+the program.
+
+A request to a space's users looks at every core. On cores that each keep six spaces, an unmap takes
+about 1 µs of a run on 64 cores, and 4 µs on 1,024. A switch looks through the spaces that its core
+keeps.
 
 ## What's proved
 
-These hold of `Layer`, for any number of cores, any size of queue and any order of the cores' steps.
-The first four are stated over whole runs, as seen from outside, in
+These hold of `Layer`, for any number of cores, any size of queue, any number of kept spaces and any
+order of the cores' steps. The first five are stated over whole runs, as seen from outside, in
 [protocol/layer_laws.stet](protocol/layer_laws.stet).
 
 - **Running and sleeping.** The layer is never wrong about which cores are running a task or asleep.
-  A core starts out running, and otherwise only its own steps and what they return change that.
+  A core starts out running, and otherwise only its own steps and what they return change that. It's
+  in the space that its latest switch named, or at first in none.
 - **Calls.** A core is handed just the calls that it was sent, once each and in the order that they
   were sent. It isn't told to proceed while one is left, even one that's still waiting for room. A
   caller that waits isn't told to proceed until every target has finished its call.
 - **Flushes.** Every page that a core is asked to flush is in the next flush that it's handed, which
   comes before it's next told to proceed. Once a sender that waits has been told to proceed, none of
   its targets runs a task or a call before it has been handed that flush.
+- **Unmaps.** Once a sender that waits for a flush to a space's users has been told to proceed, no
+  core runs a task or a call in that space with one of those pages cached from before it asked. A
+  core counts as caching every page of the space that it's in, until it's handed a flush of it.
 - **Stops.** From when a stop's sender is told to proceed until it releases the stop, no other core
   runs a task, a call or a flush. Any that polls is told to stand still, so no second stop comes
   into force.
+- **Cores that aren't asked.** Sending a call or a flush doesn't interrupt, wake or nudge any core
+  but its sender and its targets, and adds nothing to what any other owes. So a request to a space's
+  users leaves alone every other core that's outside the space.
 - **Interrupts.** No core is sent a second one before it has taken the first. Once `next_interrupt`
   returns none, one is on its way to each running core that has a request, and to each sleeper that
   has a call.
@@ -133,7 +180,8 @@ The first four are stated over whole runs, as seen from outside, in
   those that stand still. So it names every core that a call or a flush is waiting on, unless a stop
   is holding that core.
 - Merging flushes adds no page while one of the eight slots is free.
-- Once a layer is made, sending, polling, answering, sleeping and stopping never allocate.
+- Once a layer is made, sending, polling, answering, switching, sleeping and stopping never
+  allocate.
 
 The proofs say what can't happen, in steps that return. They don't say that a core ever gets its
 turn, or that a step doesn't panic. They take `Flush.covers` as the meaning of a flush, and they
@@ -145,6 +193,9 @@ stop at the layer: nothing is proved of `run`.
   panics.
 - A flush is done before any call that's sent after it, and doesn't wake a sleeper.
 - Stops are granted in the order that they were asked for, and compatible flushes do merge.
+- A full core drops the space that it left longest ago, a flush of a whole space ends an absence,
+  and a switch flushes no more than it has to.
+- `each_target` visits the cores that a request goes to.
 - The counts of interrupts and merged flushes are right.
 - `run` drives the layer as its scripts say, and its times and unanswered cores are right, with or
   without a deadline.
@@ -157,5 +208,6 @@ random scripts.
 ## What's checked at run time
 
 `run` fails with a `BadScript` if it's misused, and `Layer` panics: if, say, a core that doesn't
-exist is named, one sends a request before it has been told to proceed, or the holder of a stop
-calls. [tests/misuse.tests](tests/misuse.tests) lists the methods that a core may use in each state.
+exist is named, one sends a request before it has been told to proceed, the holder of a stop calls,
+or a flush to a space's users isn't of that space. [tests/misuse.tests](tests/misuse.tests) lists
+the methods that a core may use in each state.

@@ -152,3 +152,16 @@ test "a flush that's widened ends an absence too" {
   report = run([[:switch(1), :switch(2), :sleep(1000)], sends + [:work(9000), unmap]])
   expect report.counts.saved_as_absent == Int(count == 8)
 }
+
+test "the README's unmap, with a thread that has moved" {
+  report = run([
+    [:switch(1), :work(1000), unmap],
+    [:switch(1), :work(500), :switch(2), :work(4500), :switch(1)],
+    [:work(500), :switch(1), :work(5000)],
+    [:switch(2), :work(5000)],
+  ])
+
+  expect report.timings[0][2].resumed == 2100 and report.timings[1][4] == timing(5000, 5600, 5600)
+  expect report.counts == Counts { interrupts_sent: 1, saved_as_absent: 1 }
+  expect ends(report, 2) == [500, 500, 5950] and ends(report, 3) == [0, 5000]
+}
