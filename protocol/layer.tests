@@ -239,6 +239,14 @@ test "a switch's flush merges with those that are queued, and comes before any c
   expect layer.counts == Counts { interrupts_sent: 1, saved_as_pending: 1, flushes_merged: 1 }
 }
 
+test "a layer's cores keep six spaces, unless it's told otherwise" {
+  var layer = Layer.new(1, 1)
+  for space in 1..=7 {
+    layer.switch(0, u32(space))
+    expect layer.serve(0) == if space <= 6 { "proceed" } else { "flush space(1), proceed" }
+  }
+}
+
 test "a request to a space's users goes to just the cores that are in it" {
   var layer = Layer.new(5, 1), visited = List<Core>()
   for (core, space) in [(0, Space(1)), (1, 1), (1, 2), (2, 2), (4, 1)] {
