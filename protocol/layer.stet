@@ -9,7 +9,6 @@
 // `stet doc protocol/layer.stet --code` prints the code without them.
 part layer_laws, layer_terms
 
-import hint
 import ./flushes { Flush, FlushSet, Space }
 import ./ring { Ring }
 import ./spaces { KeptCount, KeptSpaces, default_kept_spaces }
@@ -890,9 +889,6 @@ fn Layer.await_flush(edit self, sender: Core, target: Core) {
 }
 
 fn Layer.begin_flush(edit self, core: Core) -> FlushSet {
-  // Inlined, this makes every poll save registers, which slows a call's round trip by a quarter.
-  hint.no_inline()
-
   edit state = @cores[core]
   state.activity = :flushing(state.flush_waiters.size)
   @spaces[core].drop_flushed(state.flushes)
