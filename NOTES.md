@@ -1,7 +1,9 @@
 # Notes
 
 ## Open questions
-None.
+- What should a deferrable call do when a sleeper's queue is full? Entries are preallocated and calls
+  don't merge, so it can't be left there. Waiting for the core to wake by itself could strand the
+  sender with nobody to name, against rules 6 and 7. So for now the sleeper is woken to make room.
 
 ## Rules that must always hold
 1. When my wait ends, every core that I asked has acted, or will before it runs another task.
@@ -16,6 +18,8 @@ None.
    with any of those pages cached from before I asked, however the cores switch, sleep or stop.
 9. A request to a space's users never disturbs or waits for a core that was outside that space when
    I sent it.
+10. A core runs every deferrable call that it was sent before it goes back to a task from its sleep.
+11. Scripts with no deferrable call give the reports that they gave before there were such calls.
 
 ## Other rules
 - Nothing times out. A caller whose target never answers waits for good. A stop that one core never
@@ -33,11 +37,23 @@ None.
 - An interrupt arrives even if its core has served the request by then, and wakes that core if it
   has since gone to sleep.
 - A call that's running can't send requests of its own.
+- A deferrable call leaves a target alone if it's asleep or still waking when the call is sent, and
+  has room for it. That counts as saved as deferred, even if an interrupt is already on its way.
+- A core has finished waking once it has paid the cost of that. So a deferrable call is an ordinary
+  one for a core that's then taking its interrupt, serving its queue or standing still.
+- A sleeper runs its deferred calls when it next wakes, for whatever reason, in order with its other
+  calls and after its flushes. They complete when their last target has run them.
+- A deferrable call that finds a sleeper's queue full wakes it, and is counted as an ordinary call
+  is. Its sender waits for room there, but not for that core to run the call.
+- A sleeper with only deferred calls owes no answer until it has woken. One that has an ordinary
+  call too, or a call that's waiting for room, does.
 - Stops are granted in the order that they were asked for. Calls that were already queued when a
-  stop's turn came run before it's in force. One that was waiting for room may be left until after.
+  stop's turn came run before it's in force. One that was waiting for room may be left until after,
+  and so are the calls of a sleeper that has only deferred ones, even if it wakes meanwhile.
 - If a stop is waiting when another is released, cores serve their queues between the two, but run
   no task. So a steady stream of stops holds up every task.
-- A stop doesn't wake a sleeping core. Its holder can't call, sleep or stop again.
+- A stop doesn't wake a sleeping core. Its holder can't sleep, stop again or send any call, even a
+  deferrable one.
 - A flush to a core that's standing still is deferred, as it is for a sleeper.
 - A hung core that nobody asked anything isn't named. One that hangs while it holds a stop is.
 - At a deadline, every core that still owes an answer or a release is named, however recently it was
