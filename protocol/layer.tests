@@ -146,6 +146,91 @@ test "a call wakes a sleeping core, which catches up first" {
   expect layer.serve(1) == "flush 0..4, run 1 from 0, proceed"
 }
 
+// Sends a deferrable call, and describes what its sender is then told.
+fn Layer.send_deferrable(
+  edit self,
+  sender: Core,
+  targets: Targets,
+  function: Int,
+  mode: Mode = :wait,
+) -> Text {
+  @call(sender, targets, job(function), mode, is_deferrable: true)
+  @serve(sender)
+}
+
+test "a deferrable call waits for the cores that are awake, and leaves a sleeper alone" {
+  var layer = Layer.new(3, 1)
+  expect layer.try_sleep(2)
+  expect layer.send_deferrable(0, :all, 1) == "run 1 from 0, wait"
+  expect layer.collect_interrupts() == [1] and not layer.try_sleep(1)
+  expect layer.owes_answer(1) and not layer.owes_answer(2)
+  expect layer.serve(1) == "run 1 from 0, proceed" and layer.serve(0) == "proceed"
+  expect layer.serve(2) == "run 1 from 0, proceed"
+  expect layer.counts == Counts { interrupts_sent: 1, saved_as_deferred: 1 }
+}
+
+test "a sleeper that's woken runs its deferred calls in order with the rest" {
+  var layer = Layer.new(2, 3)
+  expect layer.try_sleep(1)
+  expect layer.send_deferrable(0, :others, 1, each(Mode.all)) == "proceed"
+  layer.call(0, :others, job(2), :no_wait)
+  expect layer.serve(0) == "proceed" and layer.collect_interrupts() == [1]
+  expect layer.send_deferrable(0, :others, 3) == "proceed" and layer.owes_answer(1)
+  layer.take_interrupt(1)
+  expect layer.serve(1) == "run 1 from 0, run 2 from 0, run 3 from 0, proceed"
+  expect layer.counts == Counts { interrupts_sent: 1, saved_as_deferred: 2 }
+
+  expect layer.try_sleep(1) and layer.send_deferrable(0, :others, 4) == "proceed"
+  expect not layer.owes_answer(1)
+}
+
+test "a deferred call doesn't answer a later wait of its sender's" {
+  var layer = Layer.new(3, 1)
+  expect layer.try_sleep(1) and layer.send_deferrable(0, :core(1), 1) == "proceed"
+  layer.call(0, :core(2), job(2))
+  expect layer.serve(1) == "run 1 from 0, proceed" and layer.serve(0) == "wait"
+}
+
+test "a stop leaves a sleeper's deferred calls until after its release" {
+  var layer = Layer.new(2, 1)
+  expect layer.try_sleep(1) and layer.send_deferrable(0, :others, 1) == "proceed"
+  layer.stop(0)
+  expect layer.serve(0) == "proceed" and layer.collect_interrupts() == []
+  expect layer.serve(1) == "stand still" and not layer.owes_answer(1)
+  layer.release(0)
+  expect layer.serve(1) == "run 1 from 0, proceed"
+}
+
+test "a stop waits for a sleeper that has an ordinary call behind a deferred one" {
+  var layer = Layer.new(2, 2)
+  expect layer.try_sleep(1) and layer.send_deferrable(0, :others, 1) == "proceed"
+  layer.call(0, :others, job(2), :no_wait)
+  expect layer.serve(0) == "proceed"
+  layer.stop(0)
+  expect layer.serve(0) == "wait"
+  expect layer.serve(1) == "run 1 from 0, run 2 from 0, stand still" and layer.serve(0) == "proceed"
+}
+
+test "a deferrable call waits for a core that's standing still" {
+  var layer = Layer.new(3, 1)
+  layer.stop(0)
+  expect layer.serve(1) == "stand still" and layer.send_deferrable(2, :core(1), 1) == "stand still"
+  expect layer.serve(0) == "proceed"
+  layer.release(0)
+  expect layer.serve(2) == "wait" and layer.serve(1) == "run 1 from 2, proceed"
+  expect layer.serve(2) == "proceed" and layer.counts.saved_as_deferred == 0
+}
+
+test "a call that finds a sleeper's queue full of deferred ones wakes it" {
+  var layer = Layer.new(2, 1)
+  expect layer.try_sleep(1) and layer.send_deferrable(0, :others, 1) == "proceed"
+  layer.call(0, :others, job(2), each(Mode.all), is_deferrable: each(true, false))
+  expect layer.serve(0) == "wait" and layer.collect_interrupts() == [1] and layer.owes_answer(1)
+  layer.take_interrupt(1)
+  expect layer.serve(1) == "run 1 from 0, run 2 from 0, proceed" and layer.serve(0) == "proceed"
+  expect layer.counts == Counts { interrupts_sent: 1, saved_as_deferred: 1 }
+}
+
 test "a core can't fall asleep on a request" {
   var layer = Layer.new(2, 1)
   if each(true, false) {
