@@ -231,6 +231,34 @@ test "a call that finds a sleeper's queue full of deferred ones wakes it" {
   expect layer.counts == Counts { interrupts_sent: 1, saved_as_deferred: 1 }
 }
 
+test "a deferrable call that found a sleeper's queue full waits only for room" {
+  var layer = Layer.new(4, 1)
+  expect layer.try_sleep(0) and layer.send_deferrable(1, :core(0), 1) == "proceed"
+  layer.call(1, :core(0), job(2))
+  expect layer.send_deferrable(2, :core(0), 3) == "wait" and layer.collect_interrupts() == [0]
+  layer.take_interrupt(0)
+  expect layer.send_deferrable(3, :core(0), 4) == "wait"  // This one finds it awake.
+
+  // The senders that may go on as each of the four calls begins.
+  expected: List<List<Core>> = [[], [2], [1, 2], [1, 2]]
+  for free in expected {
+    expect layer.poll(0) is :run(_, _)
+    expect [1, 2, 3].filter(core => layer.serve(core) == "proceed") == free
+    layer.finish(0)
+  }
+
+  expect layer.serve(3) == "proceed"
+}
+
+test "one deferrable call waits for room on a sleeper, and for its end on a core that's awake" {
+  var layer = Layer.new(3, 1)
+  expect layer.try_sleep(1) and layer.send_deferrable(0, :others, 1, :no_wait) == "proceed"
+  expect layer.send_deferrable(0, :others, 2) == "wait"
+  expect layer.poll(1) is :run(_, _) and layer.poll(2) is :run(_, _) and layer.serve(0) == "wait"
+  layer.finish(2)
+  expect layer.serve(2) == "run 2 from 0, proceed" and layer.serve(0) == "proceed"
+}
+
 test "a core can't fall asleep on a request" {
   var layer = Layer.new(2, 1)
   if each(true, false) {
