@@ -166,9 +166,10 @@ fn Machine.begin_step(edit self, id: StepId, step: Step) {
       @spend(core, :working, ticks)
     }
     :work_masked(ticks) => @spend(core, :working_masked, ticks)
-    :call(targets, ticks, mode) => {
+    :call(targets, ticks, mode) | :deferrable_call(targets, ticks, mode) => {
       @layer.each_target(core, targets, _ => { target_count += 1 })
-      @layer.call(core, targets, Call { function: id.index, argument: ticks }, mode)
+      call = Call { function: id.index, argument: ticks }
+      @layer.call(core, targets, call, mode, is_deferrable: step is :deferrable_call(_, _, _))
       @send_signals(core)
     }
     :flush(targets, flush, mode) => {

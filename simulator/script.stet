@@ -11,6 +11,8 @@ pub type Step =
   | work(Ticks)                 // Runs a task. The time that interrupts take is added to this.
   | work_masked(Ticks)          // Runs a task with interrupts off.
   | call(Targets, Ticks, Mode)  // Asks for a call that takes this long on each target.
+  // The same, but a target that's asleep is left to run it when it wakes, and isn't waited for.
+  | deferrable_call(Targets, Ticks, Mode)
   | flush(Targets, Flush, Mode)
   | switch(Space?)  // Moves the core to an address space, or to none for kernel work.
   | sleep(Ticks)    // A core that's woken early serves its queue, and goes back to sleep.
@@ -68,7 +70,8 @@ pub fn validate(scripts: [Script]) fails BadScript {
   for core, script in scripts {
     var open_stop: Size? = none
     for index, step in script {
-      if step is :call(targets, _, _) | :flush(targets, _, _) and not targets.fit(core_count) {
+      if step is :call(targets, _, _) | :deferrable_call(targets, _, _) | :flush(targets, _, _)
+          and not targets.fit(core_count) {
         fail :unknown_target(core, index)
       }
 
@@ -76,7 +79,8 @@ pub fn validate(scripts: [Script]) fails BadScript {
         fail :wrong_space(core, index)
       }
 
-      if open_stop is not none and step is :call(_, _, _) | :sleep(_) | :stop {
+      if open_stop is not none
+          and step is :call(_, _, _) | :deferrable_call(_, _, _) | :sleep(_) | :stop {
         fail :not_during_stop(core, index)
       }
 

@@ -80,9 +80,11 @@ test "on a healthy machine every step completes, and all time is accounted for" 
         :work(ticks) | :work_masked(ticks) => work += ticks
         :sleep(ticks) => expect timing.resumed is some(woke) and woke >= timing.started + ticks
         :stop => requests += scripts.size - 1
-        :call(targets, _, _) | :flush(targets, _, _) => for other in 0..scripts.size {
-          requests += Int(other != core and is_target(targets, core, other))
-        }
+        :call(targets, _, _)
+          | :deferrable_call(targets, _, _)
+          | :flush(targets, _, _) => for other in 0..scripts.size {
+            requests += Int(other != core and is_target(targets, core, other))
+          }
         :switch(_) | :release | :hang => {}
       }
     }
