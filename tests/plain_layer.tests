@@ -12,7 +12,16 @@ type Place = outside | asleep | inside | still
 
 const spaces: List<Space> = [0, 1, 2, 3]
 
-data Request { sender: Core, kind: Kind, mode: Mode }
+data Request {
+  sender: Core,
+  kind: Kind,
+  mode: Mode,
+  is_deferrable: Bool = false,
+  // Whether its target was left asleep with it.
+  is_deferred: Bool = false,
+}
+
+fn Request.wakes_a_sleeper(self) -> Bool { @kind is :call(_) and not @is_deferred }
 
 data PlainCore {
   place: Place = :outside,
@@ -38,7 +47,9 @@ type PlainLayer {
 fn PlainLayer.send(edit self, targets: [Core], request: Request) {
   for core in targets {
     edit target = @cores[core]
-    has_calls = target.inbox.any(other => other.kind is :call(_))
+    has_calls = target.inbox.any(other => other.wakes_a_sleeper())
+    has_room = target.inbox.count(other => other.kind is :call(_)) < @queue_size
+    is_excused = request.is_deferrable and target.place is :asleep
     if request.kind is :flush(flush)
         and target.inbox.any(
           other => other.kind is :flush(queued) and queued.space == flush.space
@@ -49,10 +60,13 @@ fn PlainLayer.send(edit self, targets: [Core], request: Request) {
     if request.kind is :flush(_) and target.place is :asleep | :still {
       target.inbox.push(Request { ..request, mode: :no_wait })
       @counts.saved_as_deferred += 1
+    } else if is_excused and has_room {
+      target.inbox.push(Request { ..request, mode: :no_wait, is_deferred: true })
+      @counts.saved_as_deferred += 1
     } else if request.kind is :stop and target.place is :asleep and not has_calls {
       @counts.saved_as_deferred += 1
     } else {
-      target.inbox.push(request)
+      target.inbox.push(if is_excused { Request { ..request, mode: :no_wait } } else { request })
       if target.place is :inside | :still {
         if core != request.sender { @counts.saved_as_polling += 1 }
       } else if replace(edit target.has_interrupt, true) {
@@ -130,7 +144,7 @@ fn PlainLayer.owes_answer(self, core: Core) -> Bool {
   @holder == core
     or (state.in_hand + state.batch + state.inbox).any(
       request => state.place is :outside | :inside
-        or (state.place is :asleep and request.kind is :call(_))
+        or (state.place is :asleep and request.wakes_a_sleeper())
     )
 }
 
@@ -208,6 +222,7 @@ test "the layer tells each core just what the plain version does" (seed: u32) {
   var layer = Layer.new(core_count, queue_size, kept_spaces)
   var plain = PlainLayer { cores: List.filled(core_count, PlainCore {}), queue_size, kept_spaces }
   var interrupted = List<Core>()
+  deferrable_chance = each(0.0, 0.7)
   for turn in 0..2000 {
     core = rng.below(core_count)
     if not plain.cores[core].in_hand.is_empty() {
@@ -221,7 +236,7 @@ test "the layer tells each core just what the plain version does" (seed: u32) {
     } else if plain.cores[core].place is not :outside {
       expect poll_real(edit layer, core) == plain.poll(core)
     } else {
-      send_to_both(edit layer, edit plain, edit rng, core, turn)
+      send_to_both(edit layer, edit plain, edit rng, core, turn, deferrable_chance)
     }
 
     while layer.next_interrupt() is some(target) { interrupted.push(target) }
@@ -240,6 +255,7 @@ fn send_to_both(
   edit rng: random.Rng,
   sender: Core,
   turn: Int,
+  deferrable_chance: F64,
 ) {
   space = spaces[rng.below(spaces.size)]
   picked =
@@ -269,8 +285,9 @@ fn send_to_both(
 
     plain.announce_stop()
   } else if choice < 7 {
-    layer.call(sender, targets, Call { function: turn }, mode)
-    plain.send(cores, Request { sender, kind: :call(turn), mode })
+    is_deferrable = rng.chance(deferrable_chance)
+    layer.call(sender, targets, Call { function: turn }, mode, is_deferrable)
+    plain.send(cores, Request { sender, kind: :call(turn), mode, is_deferrable })
   } else if choice < 9 {
     expect layer.try_sleep(sender) == plain.cores[sender].inbox.is_empty()
     plain.cores[sender].place = if plain.cores[sender].inbox.is_empty() {
