@@ -37,6 +37,10 @@ fn requests_to(cores: [Core]) -> List<Request> {
   ]
 }
 
+fn deferrable_calls_to(cores: [Core]) -> List<Request> {
+  [:deferrable_call(cores, :wait), :deferrable_call(cores, :no_wait)]
+}
+
 fn requests_about(space: Space) -> List<Request> {
   [
     :call_users(space, :wait),
@@ -93,12 +97,35 @@ test "the rules hold in every interleaving of an unmap, a move and a third core'
   }
 }
 
+test "the rules hold in every interleaving of a deferrable call with a core that sleeps" {
+  set_time_limit(120s)
+  for deferrable in deferrable_calls_to([1]) {
+    for other in requests_to([1]) + deferrable_calls_to([0, 1]) {
+      for own in requests_to([0]) + deferrable_calls_to([0]) {
+        explore([[deferrable, other], [:sleep, own]])
+        explore([[other, deferrable], [own, :sleep]])
+      }
+    }
+  }
+}
+
+// Each queue has one entry, so the second call to the sleeper waits for room.
+test "the rules hold in every interleaving of two deferrable calls and a third core's request" {
+  set_time_limit(120s)
+  for second in deferrable_calls_to([1, 2]) {
+    for third in requests_to([2]) + deferrable_calls_to([0, 2]) {
+      explore([[:deferrable_call([2], :wait), second], [third], [:sleep]])
+    }
+  }
+}
+
 test "the rules hold on long random runs" (seed: u32) {
   var rng = random.new(seed)
   core_count = 1 + rng.below(12)
   eagerness = rng.float()
   var referee = Referee.new(core_count, 1 + rng.below(3), 1 + rng.below(3))
   space_chance = each(0.0, 0.6)
+  has_deferrable_calls = each(false, true)
   for _ in 0..2000 {
     due = referee.due_moves()
     core = rng.below(core_count)
@@ -111,6 +138,8 @@ test "the rules hold on long random runs" (seed: u32) {
       is_about_space = rng.chance(space_chance)
       requests = if is_about_space {
         requests_about(u32(rng.below(4)))
+      } else if has_deferrable_calls {
+        requests_to(targets) + deferrable_calls_to(targets)
       } else {
         requests_to(targets)
       }

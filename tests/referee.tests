@@ -5,6 +5,7 @@ import ../protocol/layer { forget_history }
 
 pub type Request =
   | call(List<Core>, Mode)
+  | deferrable_call(List<Core>, Mode)
   | flush(List<Core>, Mode)
   | call_users(Space, Mode)
   | flush_users(Space, Mode)
@@ -29,6 +30,8 @@ data Debt {
   is_call: Bool,
   space: Space = 0,
   mode: Mode,
+  // Whether it's a deferrable call that found its target asleep.
+  may_be_deferred: Bool = false,
   is_begun: Bool = false,
   has_sender_resumed: Bool = false,
 }
@@ -139,6 +142,13 @@ fn Referee.send(edit self, sender: Core, request: Request) {
         @cores[core].debts.push(Debt { sender, number, is_call: true, mode })
       }
     }
+    :deferrable_call(cores, mode) => {
+      @layer.call(sender, Targets.of(cores), call, mode, is_deferrable: true)
+      for core in cores {
+        may_be_deferred = @cores[core].doing is :asleep
+        @cores[core].debts.push(Debt { sender, number, is_call: true, mode, may_be_deferred })
+      }
+    }
     :flush(cores, mode) => {
       debt = Debt { sender, number, is_call: false, space: u32(sender), mode }
       @layer.flush(sender, Targets.of(cores), :pages(debt.pages()), mode)
@@ -215,14 +225,14 @@ fn Referee.poll(edit self, core: Core) {
 // Rule 8, for a core that was no target. Those that were have debts.
 fn Observed.check_cache(self) { expect not @stale.any(pages => @space == pages.space) }
 
-// Rule 1.
+// Rules 1 and 10.
 fn Referee.resume(edit self, core: Core) {
   expect @cores[core].debts.is_empty()
   @cores[core].check_cache()
   @cores[core].doing = :task
   for edit target in @cores {
     for edit debt in target.debts {
-      if debt.sender == core and debt.mode is :wait {
+      if debt.sender == core and debt.mode is :wait and not debt.may_be_deferred {
         expect not debt.is_call and target.doing is not :task | :calling
         debt.has_sender_resumed = true
       }
@@ -249,6 +259,8 @@ fn Referee.check_nothing_is_stuck(self) {
   expect @holder is none
   for seen in @cores {
     expect seen.doing is :task | :asleep
-    expect seen.debts.all(debt => not debt.is_call and seen.doing is :asleep)
+    expect seen.debts.all(
+      debt => (not debt.is_call or debt.may_be_deferred) and seen.doing is :asleep
+    )
   }
 }
