@@ -27,10 +27,36 @@ fn random_input(seed: u32, hang_chance: F64) -> (List<Script>, Options) {
   (scripts, Options { costs, queue_size: 1 + rng.below(3), keeps_timeline: true })
 }
 
-fn random_run(seed: u32, hang_chance: F64, deadline: Int? = none) -> (List<Script>, Report) {
-  (scripts, options) = random_input(seed, hang_chance)
-  report = crosscall.run(scripts, Options { ..options, deadline })
-  (scripts, report)
+// Makes most of the calls deferrable, and adds sleeps so that many of them find a sleeper.
+fn with_deferrable_calls(plain_scripts: [Script], seed: u32) -> List<Script> {
+  var rng = random.new(seed ^ 1), scripts = List<Script>()
+  for plain in plain_scripts {
+    var script = Script()
+    for step in plain {
+      if step is :call(targets, ticks, mode) and rng.chance(0.8) {
+        if rng.chance(0.3) { script.push(:sleep(rng.below(200))) }
+        script.push(:deferrable_call(targets, ticks, mode))
+      } else {
+        script.push(step)
+      }
+    }
+
+    scripts.push(script)
+  }
+
+  scripts
+}
+
+// The test goes on both with the scripts as they are, and with deferrable calls in them.
+fn each_version(scripts: [Script], seed: u32) -> List<Script> {
+  if each(false, true) { with_deferrable_calls(scripts, seed) } else { scripts }
+}
+
+fn each_random_run(seed: u32, hang_chance: F64) -> (List<Script>, Options, Report) {
+  (plain_scripts, options) = random_input(seed, hang_chance)
+  scripts = each_version(plain_scripts, seed)
+  report = crosscall.run(scripts, options)
+  (scripts, options, report)
 }
 
 fn random_steps(edit rng: Rng, core_count: Int) -> List<Step> {
@@ -45,6 +71,13 @@ fn random_steps(edit rng: Rng, core_count: Int) -> List<Step> {
     3 => [:stop, :work(rng.below(30)), flush, :release]
     4 | 5 => [flush]
     else => [:call(targets, rng.below(5), mode)]
+  }
+}
+
+fn targets_of(step: Step) -> Targets? {
+  match step {
+    :call(targets, _, _) | :deferrable_call(targets, _, _) | :flush(targets, _, _) => targets
+    else => none
   }
 }
 
@@ -67,7 +100,7 @@ fn is_hung(scripts: [Script], report: Report, core: Core) -> Bool {
 }
 
 test "on a healthy machine every step completes, and all time is accounted for" (seed: u32) {
-  (scripts, report) = random_run(seed, 0.0)
+  (scripts, _, report) = each_random_run(seed, 0.0)
   expect report.unanswered == []
   var requests = 0
   for core, script in scripts {
@@ -80,11 +113,11 @@ test "on a healthy machine every step completes, and all time is accounted for" 
         :work(ticks) | :work_masked(ticks) => work += ticks
         :sleep(ticks) => expect timing.resumed is some(woke) and woke >= timing.started + ticks
         :stop => requests += scripts.size - 1
-        :call(targets, _, _)
-          | :deferrable_call(targets, _, _)
-          | :flush(targets, _, _) => for other in 0..scripts.size {
+        :call(targets, _, _) | :deferrable_call(targets, _, _) | :flush(targets, _, _) => {
+          for other in 0..scripts.size {
             requests += Int(other != core and is_target(targets, core, other))
           }
+        }
         :switch(_) | :release | :hang => {}
       }
     }
@@ -101,12 +134,15 @@ test "on a healthy machine every step completes, and all time is accounted for" 
 }
 
 test "each request's times agree with what its targets did" (seed: u32) {
-  (scripts, report) = random_run(seed, each(0.0, 0.2))
+  (scripts, _, report) = each_random_run(seed, each(0.0, 0.2))
   for core, timings in report.timings {
     for index in 0..timings.size {
       id = StepId { core, index }
       match scripts[core][index] {
         :call(targets, ticks, mode) => check_call(report, id, targets, ticks, mode)
+        :deferrable_call(targets, ticks, mode) => {
+          check_deferrable_call(report, id, targets, ticks, mode)
+        }
         :flush(targets, _, mode) => check_flush(report, id, targets, mode)
         :stop => check_stop(report, id, scripts[core])
         else => {}
@@ -138,6 +174,39 @@ fn check_call(report: Report, id: StepId, targets: Targets, ticks: Int, mode: Mo
   if mode is :wait and timing.resumed is some(resumed) {
     expect last_end is some(end) and end <= resumed
   }
+}
+
+fn check_deferrable_call(report: Report, id: StepId, targets: Targets, ticks: Int, mode: Mode) {
+  check_call(report, id, targets, ticks, :no_wait)
+  timing = report.timings[id.core][id.index]
+  for core in 0..report.timings.size {
+    if not is_target(targets, id.core, core) { continue }
+    spans = spans_of(report, core)
+    run = spans.find_where(span => span.phase == :calling(id))
+
+    // A timeline can't tell whether a core was asleep in overhead, or in a tick between two spans.
+    at = spans.find_where(span => span.start < timing.started < span.end) else continue
+    if spans[at].phase is :asleep {
+      // Rule 10.
+      expect spans[at..run else spans.size].all(
+        span => span.phase is not :working | :working_masked | :idle | :hung
+      )
+    } else if spans[at].phase is not :overhead
+        and mode is :wait
+        and timing.resumed is some(resumed) {
+      expect run is some(ran) and spans[ran].end <= resumed
+    }
+  }
+}
+
+test "where no core sleeps, a deferrable call is an ordinary one" (seed: u32) {
+  (scripts, options) = random_input_with_spaces(seed, each(0.0, 0.2))
+  expect crosscall.run(without_sleeps(with_deferrable_calls(scripts, seed)), options)
+    == crosscall.run(without_sleeps(scripts), options)
+}
+
+fn without_sleeps(scripts: [Script]) -> List<Script> {
+  scripts.map(script => script.filter(step => step is not :sleep(_)))
 }
 
 fn check_flush(report: Report, id: StepId, targets: Targets, mode: Mode) {
@@ -225,20 +294,23 @@ fn users_of(scripts: [Script], report: Report, id: StepId, space: Space) -> List
 }
 
 test "a request to a space's users has the times of one to the cores that were in it" (seed: u32) {
-  (scripts, options) = random_input_with_spaces(seed, each(0.0, 0.2))
+  (plain_scripts, options) = random_input_with_spaces(seed, each(0.0, 0.2))
+  scripts = each_version(plain_scripts, seed)
   report = crosscall.run(scripts, options)
   for core, timings in report.timings {
     for index, timing in timings {
       id = StepId { core, index }
       step = scripts[core][index]
       if step is :stop { check_stop(report, id, scripts[core]) }
-      :call(:users(space), _, _) | :flush(:users(space), _, _) = step else continue
+      some(:users(space)) = targets_of(step) else continue
       users = users_of(scripts, report, id, space) else continue
       if users.is_empty() {
         expect timing.completed == timing.resumed
         expect not report.timeline.any(span => span.phase == :calling(id))
       } else if step is :call(_, ticks, mode) {
         check_call(report, id, Targets.of(users), ticks, mode)
+      } else if step is :deferrable_call(_, ticks, mode) {
+        check_deferrable_call(report, id, Targets.of(users), ticks, mode)
       } else if step is :flush(_, _, mode) {
         check_flush(report, id, Targets.of(users), mode)
       }
@@ -247,7 +319,8 @@ test "a request to a space's users has the times of one to the cores that were i
 }
 
 test "with spaces too, only a hung core keeps a step from completing, or is named" (seed: u32) {
-  (scripts, options) = random_input_with_spaces(seed, each(0.0, 0.2))
+  (plain_scripts, options) = random_input_with_spaces(seed, each(0.0, 0.2))
+  scripts = each_version(plain_scripts, seed)
   report = crosscall.run(scripts, options)
   expect report.unanswered.all(core => is_hung(scripts, report, core))
   for core, timings in report.timings {
@@ -261,7 +334,7 @@ test "with spaces too, only a hung core keeps a step from completing, or is name
 }
 
 test "a step that never completes has a hung core to blame, and no other is named" (seed: u32) {
-  (scripts, report) = random_run(seed, 0.3)
+  (scripts, _, report) = each_random_run(seed, 0.3)
   expect report.unanswered.all(core => is_hung(scripts, report, core))
   for core, timings in report.timings {
     for index, timing in timings {
@@ -269,8 +342,8 @@ test "a step that never completes has a hung core to blame, and no other is name
       expect timing.completed is not none or step is :hang or not report.unanswered.is_empty()
       for other in 0..scripts.size {
         if not is_hung(scripts, report, other) { continue }
-        was_asked = match step {
-          :call(targets, _, _) | :flush(targets, _, _) => is_target(targets, core, other)
+        was_asked = match targets_of(step) {
+          some(targets) => is_target(targets, core, other)
           else => step is :stop and timing.resumed is not none
         }
 
@@ -285,10 +358,10 @@ test "a step that never completes has a hung core to blame, and no other is name
 }
 
 test "a hung core is named just if it owes an answer" (seed: u32) {
-  (scripts, report) = random_run(seed, 0.3)
+  (scripts, options, report) = each_random_run(seed, 0.3)
   for core in 0..scripts.size {
     if not is_hung(scripts, report, core) { continue }
-    if owes_answer_at(scripts, report, core, report.ended) is some(owes) {
+    if owes_answer_at(scripts, options, report, core, report.ended) is some(owes) {
       expect report.unanswered.has(core) == owes
     }
   }
@@ -326,16 +399,16 @@ fn delayed(timing: Timing, delay: Int) -> Timing {
 }
 
 test "a deadline cuts a run short, and names the cores that then owe an answer" (seed: u32) {
-  (scripts, whole) = random_run(seed, 0.0)
+  (scripts, options, whole) = each_random_run(seed, 0.0)
   var rng = random.new(seed)
   for _ in 0..12 {
     // It falls on a tick when something happens, or just before one.
     deadline = max(0, (rng.choice(whole.timeline)?.end else 0) - rng.below(2))
-    (_, cut) = random_run(seed, 0.0, deadline)
+    cut = crosscall.run(scripts, Options { ..options, deadline })
     for core, timings in whole.timings {
       begun = timings.filter(timing => timing.started <= deadline)
       expect cut.timings[core] == begun.map(timing => as_of(timing, deadline))
-      if owes_answer_at(scripts, whole, core, deadline) is some(owes) {
+      if owes_answer_at(scripts, options, whole, core, deadline) is some(owes) {
         expect cut.unanswered.has(core) == owes
       }
     }
@@ -355,7 +428,13 @@ fn as_of(timing: Timing, deadline: Int) -> Timing {
 // Works out from a whole run whether the core owed an answer at the end of a tick. This is none
 // where a timeline can't tell: in overhead, which may be spent waking or being held by a stop, and
 // after a flush that began in the very tick of a request.
-fn owes_answer_at(scripts: [Script], whole: Report, core: Core, now: Int) -> Bool? {
+fn owes_answer_at(
+  scripts: [Script],
+  options: Options,
+  whole: Report,
+  core: Core,
+  now: Int,
+) -> Bool? {
   spans = spans_of(whole, core)
   phase = spans.first_where(span => span.start <= now < span.end)?.phase else :idle
   if phase is :calling(_) | :flushing { return true }
@@ -363,6 +442,7 @@ fn owes_answer_at(scripts: [Script], whole: Report, core: Core, now: Int) -> Boo
 
   done = spans.filter(span => span.end <= now)
   var has_call = false, has_flush = false, may_have_flush = false, stoppers = List<Core>()
+  var deferrable_calls = 0
   for sender, timings in whole.timings {
     for index, timing in timings {
       if timing.started > now { break }
@@ -370,6 +450,10 @@ fn owes_answer_at(scripts: [Script], whole: Report, core: Core, now: Int) -> Boo
         :call(targets, _, _) if is_target(targets, sender, core) => {
           id = StepId { core: sender, index }
           if not done.any(span => span.phase == :calling(id)) { has_call = true }
+        }
+        :deferrable_call(targets, _, _) if is_target(targets, sender, core) => {
+          id = StepId { core: sender, index }
+          if not done.any(span => span.phase == :calling(id)) { deferrable_calls += 1 }
         }
         :flush(targets, _, _) if is_target(targets, sender, core) => {
           flushed = done.last_where(span => span.phase is :flushing)?.start else -1
@@ -383,7 +467,8 @@ fn owes_answer_at(scripts: [Script], whole: Report, core: Core, now: Int) -> Boo
     }
   }
 
-  if phase is :asleep { return has_call }
+  if phase is :asleep { return has_call or deferrable_calls > options.queue_size }
+  if deferrable_calls > 0 { has_call = true }
   if not (has_call or has_flush or may_have_flush or stoppers.size > 0) { return false }
   if phase is :overhead { return none }
 
