@@ -372,9 +372,13 @@ pub fn Layer.call(
     }
 
     from = target + 1
-    is_deferred = is_deferrable and @cores[target].can_defer_call()
+    if is_deferrable and @cores[target].can_defer_call() {
+      @defer_call(target, entry)
+      continue
+    }
+
     @queue_call(target, entry)
-    if is_deferred { @counts.saved_as_deferred += 1 } else if target != sender { @alert(target) }
+    if target != sender { @alert(target) }
   }
 }
 
@@ -881,21 +885,24 @@ fn Layer.queue_call(edit self, target: Core, entry: Entry) {
 
   edit state = @cores[target]
   is_blocked = state.calls.is_full()
-  var queued = entry
+  if is_blocked { state.blocked_senders.push(entry.sender) } else { state.calls.push(entry) }
   if state.activity is :asleep {
-    queued = entry.for_sleeper()
+    state.is_roused = true
     if is_blocked { state.blocked_asleep += 1 }
-    if not (entry.is_deferrable and state.can_defer_call()) { state.is_roused = true }
   }
 
-  if is_blocked { state.blocked_senders.push(entry.sender) } else { state.calls.push(queued) }
   prove every sender in 0..@cores.size {
     answers_due(@cores, sender)
       == answers_due(old @cores, sender)
-        + Int(sender == entry.sender and (is_blocked or queued.mode is :wait))
+        + Int(sender == entry.sender and (is_blocked or entry.mode is :wait))
   }
 
-  if is_blocked or queued.mode is :wait { @cores[entry.sender].awaited += 1 }
+  if is_blocked or entry.mode is :wait { @cores[entry.sender].awaited += 1 }
+}
+
+fn Layer.defer_call(edit self, target: Core, entry: Entry) {
+  @cores[target].calls.push(entry.for_sleeper())
+  @counts.saved_as_deferred += 1
 }
 
 fn Layer.queue_flush(edit self, target: Core, flush: Flush) {
