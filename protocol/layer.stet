@@ -287,13 +287,13 @@ pub fn Layer.owes_answer(self, core: Core) -> Bool {
   // Even if nobody waits, it's named for just what it has begun or could be doing.
   claim if @are_waits_sound() {
     asked = @cores[core]
-    has_call = calls_for(@cores, core).size > 0
-    has_duty_if_awake = asked.flushes.size > 0
+    has_duty_if_awake = calls_for(@cores, core).size > 0
+      or asked.flushes.size > 0
       or asked.stop_request is not :absent
       or @current_stop == :in_force(core)
     result
       == (asked.work_in_hand() is not none
-        or (asked.activity is not :still and has_call)
+        or (asked.activity is :asleep and not asked.has_only_deferred_calls())
         or (asked.activity is not :still | :asleep and has_duty_if_awake))
   }
 
@@ -334,7 +334,7 @@ pub fn Layer.call(
       calls_for(@cores, core)
         == calls_for(old @cores, core)
           + if (old self).is_asked(core, sender, targets) {
-            [Entry { call, sender: u16(sender), mode }]
+            [old @cores[core].receives(Entry { call, sender: u16(sender), mode, is_deferrable })]
           } else {
             []
           }
@@ -367,7 +367,11 @@ pub fn Layer.call(
       every core in 0..@cores.size {
         calls_for(@cores, core)
           == calls_for(old @cores, core)
-            + if core < from and (old self).is_asked(core, sender, targets) { [entry] } else { [] }
+            + if core < from and (old self).is_asked(core, sender, targets) {
+              [old @cores[core].receives(entry)]
+            } else {
+              []
+            }
       }
     }
 
@@ -575,6 +579,13 @@ pub fn Layer.next_interrupt(edit self) -> Core? {
   claim if (old self).are_interrupts_sound() and result is none {
     every state in @cores {
       if state.needs_interrupt() { state.interrupt is :sent }
+    }
+  }
+
+  // A sleeper needs one unless all of its calls were deferred.
+  claim if (old self).are_interrupts_sound() and (old self).are_waits_sound() and result is none {
+    every state in @cores {
+      state.activity is not :asleep or state.has_only_deferred_calls() or state.interrupt is :sent
     }
   }
 
@@ -875,11 +886,14 @@ fn Layer.join_stop(edit self, core: Core) {
 fn Layer.queue_call(edit self, target: Core, entry: Entry) {
   proved require entry.sender < @cores.size and @cores[entry.sender].outgoing == entry
   proved require @cores[entry.sender].activity is :polling
+  proved require target >= @cores.size
+    or not (entry.is_deferrable and @cores[target].can_defer_call())
   claim if (old self).are_waits_sound() { @are_waits_sound() }
   claim if (old self).are_waits_sound() {
     every core in 0..@cores.size {
       calls_for(@cores, core)
-        == calls_for(old @cores, core) + if core == target { [entry] } else { [] }
+        == calls_for(old @cores, core)
+          + if core == target { [old @cores[core].receives(entry)] } else { [] }
     }
   }
 
@@ -903,6 +917,16 @@ fn Layer.queue_call(edit self, target: Core, entry: Entry) {
 }
 
 fn Layer.defer_call(edit self, target: Core, entry: Entry) {
+  proved require target < @cores.size and entry.is_deferrable and @cores[target].can_defer_call()
+  claim if (old self).are_waits_sound() { @are_waits_sound() }
+  claim if (old self).are_waits_sound() {
+    every core in 0..@cores.size {
+      calls_for(@cores, core)
+        == calls_for(old @cores, core)
+          + if core == target { [old @cores[core].receives(entry)] } else { [] }
+    }
+  }
+
   @cores[target].calls.push(entry.for_sleeper())
   @counts.saved_as_deferred += 1
 }
@@ -968,6 +992,13 @@ fn Layer.admit_blocked_call(edit self, core: Core) {
   }
 
   @cores[core].calls.push(entry)
+  prove if (old self).are_answers_counted() {
+    every other in 0..@cores.size {
+      answers_due(@cores, other)
+        == answers_due(old @cores, other) - Int(other == sender and entry.mode is :no_wait)
+    }
+  }
+
   if entry.mode is :no_wait { @answer(sender) }
 }
 

@@ -426,7 +426,8 @@ fn fair_move(layer: Layer, edit rng: Rng) -> Move {
     if layer.stopped_by() == core {
       moves.push(:release(core))
     } else {
-      moves.extend([:call(core, targets, job(rng.below(9)), mode), :stop(core), :try_sleep(core)])
+      call = Move.call(core, targets, job(rng.below(9)), mode, rng.chance(0.5))
+      moves.extend([call, :stop(core), :try_sleep(core)])
     }
   }
 
