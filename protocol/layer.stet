@@ -207,6 +207,17 @@ pub type Layer {
     }
   }
 
+  // No flush or stop disturbs a sleeper, whatever calls were deferred for it.
+  claim every pub method except [call, take_interrupt, poll] {
+    if (old self).are_interrupts_sound() {
+      every core, state in @cores { state.sleeps_on(old @cores[core]) }
+    }
+  }
+
+  claim every pub method {
+    every core, state in @cores { state.calls.capacity() == old @cores[core].calls.capacity() }
+  }
+
   // A core that's bound to flush stays so, whatever else it's asked.
   claim every pub method except [poll] {
     every core, state in @cores {
@@ -227,6 +238,7 @@ pub fn Layer.new(
   claim every core: Core { not result.is_waiting_to_stop(core) }
   claim every core, state in result.cores {
     calls_for(result.cores, core).size == 0
+      and state.calls.capacity() == queue_size
       and state.flushes.size == 0
       and state.activity is :running
       and result.spaces[core].present is none
@@ -328,6 +340,12 @@ pub fn Layer.call(
   // A core that isn't asked is left as it was, so it's neither disturbed nor waited for.
   claim @has_touched_only(old self, sender, targets)
 
+  // Nor is a sleeper disturbed by a deferrable call that it has room for.
+  claim every core, state in @cores {
+    was = old @cores[core]
+    if is_deferrable and was.calls.size < was.calls.capacity() { state.sleeps_on(was) }
+  }
+
   // It joins the end of each target's line, once, and no other core's.
   claim if (old self).are_waits_sound() {
     every core in 0..@cores.size {
@@ -363,6 +381,13 @@ pub fn Layer.call(
     }
 
     invariant @cores.size == old @cores.size
+    invariant every core, state in @cores {
+      was = old @cores[core]
+      (core < from or state.calls == was.calls)
+        and state.calls.capacity() == was.calls.capacity()
+        and if is_deferrable and was.calls.size < was.calls.capacity() { state.sleeps_on(was) }
+    }
+
     invariant if (old self).are_waits_sound() {
       every core in 0..@cores.size {
         calls_for(@cores, core)
@@ -554,6 +579,9 @@ pub fn Layer.try_sleep(edit self, core: Core) -> Bool {
   require @is_running(core) and @stopped_by() != core
   claim never allocates
   claim @has_moved_only(old self, core, if result { :asleep } else { :in_task })
+  claim if result {
+    @cores[core].is_left_asleep() and @cores[core].calls.size == 0
+  }
 
   edit state = @cores[core]
   if state.has_work() { return false }
@@ -599,6 +627,7 @@ pub fn Layer.take_interrupt(edit self, core: Core) {
   require @cores[core].interrupt is :sent
   claim never allocates
   claim @has_moved_only(old self, core, :in_layer)
+  claim every other, state in @cores { other == core or state.sleeps_on(old @cores[other]) }
   claim every other, state in @cores {
     (state.interrupt is :sent) == (other != core and old @cores[other].interrupt is :sent)
   }
@@ -622,6 +651,7 @@ pub fn Layer.poll(edit self, core: Core) -> Next {
   claim never allocates
   claim @is_running(core) == (result is :proceed)
   claim @has_moved_only(old self, core, if result is :proceed { :in_task } else { :in_layer })
+  claim every other, state in @cores { other == core or state.sleeps_on(old @cores[other]) }
 
   // No core goes back to its tasks with a request unserved, however long it has slept.
   claim if result is :proceed {
@@ -839,6 +869,7 @@ fn Layer.begin_next_stop(edit self) {
   claim if (old self).are_interrupts_sound() { @are_interrupts_sound() }
   claim if (old self).are_waits_sound() { @are_waits_sound() }
   claim have_same_work(@cores, old @cores)
+  claim every core, state in @cores { state.sleeps_on(old @cores[core]) }
   claim @current_stop is not :in_force(_)
   claim every core: Core {
     @is_waiting_to_stop(core) == (old self).is_waiting_to_stop(core)
@@ -855,6 +886,7 @@ fn Layer.begin_next_stop(edit self) {
 
     invariant if (old self).are_interrupts_sound() { @are_interrupts_sound() }
     invariant have_same_work(@cores, old @cores)
+    invariant every other, state in @cores { state.sleeps_on(old @cores[other]) }
     invariant every other, state in @cores { state.awaited == old @cores[other].awaited }
     invariant every other in 0..@cores.size {
       answers_due(@cores, other) == answers_due(old @cores, other)
