@@ -6,7 +6,7 @@ something, to flush something or to stand still.
 - Each core has a queue of preallocated entries. It's sent an interrupt only if it has none pending
   and isn't already watching its queue.
 - Compatible flushes merge. A sleeping core isn't woken for one, and catches up before its next
-  task.
+  task. A call that's marked as deferrable lets it sleep too.
 - A request can go to just the cores that are in an address space. One that has left catches up when
   it comes back.
 - A waiting caller keeps serving its own queue, so two callers can't trap each other.
@@ -52,10 +52,11 @@ fn main() {
 |-|-|
 | `:work(ticks)`, `:work_masked(ticks)` | Runs a task, with interrupts on or off. |
 | `:call(targets, ticks, mode)` | Has each target run a call that takes this long. |
+| `:deferrable_call(targets, ticks, mode)` | The same, but a target that's asleep runs it when it next wakes. |
 | `:flush(targets, flush, mode)` | Has each target flush `:pages(…)`, `:space(id)` or `:everything`. |
 | `:switch(space)`, `:switch(none)` | Moves to an address space, or to none for kernel work. |
 | `:stop`, `:release` | Stops the machine, and lets it go. In between it may work, flush and switch. |
-| `:sleep(ticks)` | Sleeps. A call wakes it for just long enough to serve its queue. |
+| `:sleep(ticks)` | Sleeps. An ordinary call wakes it for just long enough to serve its queue. |
 | `:hang` | Locks up for good. |
 
 Targets are `:core(n)`, `:others`, `:all`, `Targets.of([1, 3])` or `:users(space)`, and a mode is
@@ -94,6 +95,36 @@ whole space when it switches back at 5000. Core 3 was never in the space, and do
 A core keeps up to `kept_spaces` spaces, six by default, counting the one that it's in. To make room
 for another, it flushes the one that it left longest ago.
 
+## Letting a call wait for a sleeper
+
+Some calls matter only once a core runs tasks again, such as reloading a register after a setting
+has changed. A deferrable call neither wakes nor waits for a target that's asleep or still waking.
+For any other target it's an ordinary call.
+
+```stet
+import local/crosscall
+
+fn main() {
+  report = crosscall.run([
+    [:work(1000), :deferrable_call(:others, 200, :wait)],
+    [:work(5000)],
+    [:sleep(10_000), :work(100)],
+  ])
+
+  reload = report.timings[0][1]
+  if reload.resumed is some(time) { Console.print("core 0 went on at {time}") }  // 2150
+  if reload.completed is some(time) { Console.print("the sleeper had run it at {time}") }  // 12200
+  Console.print("interrupts sent: {report.counts.interrupts_sent}")  // 1, to core 1
+  Console.print("saved as deferred: {report.counts.saved_as_deferred}")  // 1, for core 2
+}
+```
+
+Core 2 runs the call when it next wakes, for whatever reason, and before its next task. Until then
+it owes no answer, and a stop leaves it asleep.
+
+Calls don't merge, so a sleeper can be left with at most `queue_size` of them, 16 by default. One
+more wakes it, and that call's sender waits until there's room.
+
 ## Driving the layer yourself
 
 `Layer` is the protocol alone, for an emulator or a scheduler of your own. Each method is one atomic
@@ -130,6 +161,7 @@ fn main() {
 }
 ```
 
+To send a deferrable call, write `layer.call(0, :others, call, is_deferrable: true)`.
 [protocol/layer.stet](protocol/layer.stet) describes the rest, such as `flush`, `switch`,
 `space_of`, `try_sleep`, `stop`, `release` and `owes_answer`.
 
@@ -149,15 +181,19 @@ keeps.
 ## What's proved
 
 These hold of `Layer`, for any number of cores, any size of queue, any number of kept spaces and any
-order of the cores' steps. The first five are stated over whole runs, as seen from outside, in
+order of the cores' steps. The first six are stated over whole runs, as seen from outside, in
 [protocol/layer_laws.stet](protocol/layer_laws.stet).
 
 - **Running and sleeping.** The layer is never wrong about which cores are running a task or asleep.
   A core starts out running, and otherwise only its own steps and what they return change that. It's
   in the space that its latest switch named, or at first in none.
 - **Calls.** A core is handed just the calls that it was sent, once each and in the order that they
-  were sent. It isn't told to proceed while one is left, even one that's still waiting for room. A
-  caller that waits isn't told to proceed until every target has finished its call.
+  were sent. It isn't told to proceed while one is left, even one that was deferred or is still
+  waiting for room. A caller that waits isn't told to proceed until every target has finished its
+  call, except those that a deferrable call found asleep.
+- **Sleepers.** Until a sleeper wakes, or is sent an ordinary call or more deferrable ones than its
+  queue holds, it owes no answer and no interrupt is raised for it, whatever flushes and stops there
+  are.
 - **Flushes.** Every page that a core is asked to flush is in the next flush that it's handed, which
   comes before it's next told to proceed. Once a sender that waits has been told to proceed, none of
   its targets runs a task or a call before it has been handed that flush.
@@ -172,13 +208,14 @@ order of the cores' steps. The first five are stated over whole runs, as seen fr
   users leaves alone every other core that's outside the space.
 - **Interrupts.** No core is sent a second one before it has taken the first. Once `next_interrupt`
   returns none, one is on its way to each running core that has a request, and to each sleeper that
-  has a call.
-- **Waiting.** A core is told to wait only for an answer that's due to it, or for its own stop.
-  It's told to stand still only from when some stop's turn comes until that stop is released.
+  has a call that wasn't deferred.
+- **Waiting.** A core is told to wait only for an answer that's due to it, or for its own stop. A
+  target that a deferrable call found asleep owes that sender nothing but room in its queue. A core
+  is told to stand still only from when some stop's turn comes until that stop is released.
 - **Owing an answer.** `owes_answer` is true of just the cores that are in the middle of a call or a
-  flush, or have a call queued, or are awake with a flush to do or a stop to join or release, except
-  those that stand still. So it names every core that a call or a flush is waiting on, unless a stop
-  is holding that core.
+  flush, or are asleep with a call that wasn't deferred, or are awake with a call or a flush to do
+  or a stop to join or release, except those that stand still. So it names every core that keeps the
+  sender of a call or a flush waiting, unless a stop is holding that core.
 - Merging flushes adds no page while one of the eight slots is free.
 - Once a layer is made, sending, polling, answering, switching, sleeping and stopping never
   allocate.
@@ -191,7 +228,8 @@ stop at the layer: nothing is proved of `run`.
 
 - Healthy cores never deadlock, a waiting core is nudged when it can go on, and fair use never
   panics.
-- A flush is done before any call that's sent after it, and doesn't wake a sleeper.
+- A flush is done before any call that's sent after it.
+- A stop comes into force without waiting for a sleeper that has only deferred calls.
 - Stops are granted in the order that they were asked for, and compatible flushes do merge.
 - A full core drops the space that it left longest ago, a flush of a whole space ends an absence,
   and a switch flushes no more than it has to.
