@@ -1,9 +1,10 @@
 # Notes
 
 ## Open questions
-- What should a deferrable call do when a sleeper's queue is full? Entries are preallocated and calls
-  don't merge, so it can't be left there. Waiting for the core to wake by itself could strand the
-  sender with nobody to name, against rules 6 and 7. So for now the sleeper is woken to make room.
+- What should a deferrable call do when a sleeper's queue is full? Entries are preallocated and
+  calls don't merge, so it can't be left there. Waiting for the core to wake by itself could strand
+  the sender with nobody to name, against rules 6 and 7. So for now the sleeper is woken to make
+  room.
 
 ## Rules that must always hold
 1. When my wait ends, every core that I asked has acted, or will before it runs another task.
