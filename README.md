@@ -185,49 +185,53 @@ order of the cores' steps. The first six are stated over whole runs, as seen fro
 [protocol/layer_laws.stet](protocol/layer_laws.stet).
 
 - **Running and sleeping.** The layer is never wrong about which cores are running a task or asleep.
-  A core starts out running, and otherwise only its own steps and what they return change that. It's
-  in the space that its latest switch named, or at first in none.
+  A core starts out running, and only its own steps change that. It's in the space that its latest
+  switch named, or at first in none.
 - **Calls.** A core is handed just the calls that it was sent, once each and in the order that they
   were sent. It isn't told to proceed while one is left, even one that was deferred or is still
   waiting for room. A caller that waits isn't told to proceed until every target has finished its
   call, except those that a deferrable call found asleep.
-- **Sleepers.** Until a sleeper wakes, or is sent an ordinary call or more deferrable ones than its
-  queue holds, it owes no answer and no interrupt is raised for it, whatever flushes and stops there
-  are.
+- **Sleepers.** A sleeper owes no answer and gets no new interrupt for a flush, a stop or a
+  deferrable call. That lasts until it wakes, or is sent an ordinary call or more deferrable ones
+  than its queue holds. An interrupt from before it slept can still wake it.
 - **Flushes.** Every page that a core is asked to flush is in the next flush that it's handed, which
   comes before it's next told to proceed. Once a sender that waits has been told to proceed, none of
   its targets runs a task or a call before it has been handed that flush.
 - **Unmaps.** Once a sender that waits for a flush to a space's users has been told to proceed, no
   core runs a task or a call in that space with one of those pages cached from before it asked. A
-  core counts as caching every page of the space that it's in, until it's handed a flush of it.
+  core is taken to cache every page of the space that it's in, and to keep each one after it leaves,
+  until it's handed a flush of that page.
 - **Stops.** From when a stop's sender is told to proceed until it releases the stop, no other core
   runs a task, a call or a flush. Any that polls is told to stand still, so no second stop comes
   into force.
-- **Cores that aren't asked.** Sending a call or a flush doesn't interrupt, wake or nudge any core
-  but its sender and its targets, and adds nothing to what any other owes. So a request to a space's
-  users leaves alone every other core that's outside the space.
+- **Cores that aren't asked.** Sending a call or a flush doesn't interrupt or wake any core but its
+  sender and its targets, or need an answer from one. So a request to a space's users doesn't
+  disturb the cores outside that space, though one that misses a flush has to catch up when it comes
+  back.
 - **Interrupts.** No core is sent a second one before it has taken the first. Once `next_interrupt`
   returns none, one is on its way to each running core that has a request, and to each sleeper that
   has a call that wasn't deferred.
 - **Waiting.** A core is told to wait only for an answer that's due to it, or for its own stop. A
   target that a deferrable call found asleep owes that sender nothing but room in its queue. A core
-  is told to stand still only from when some stop's turn comes until that stop is released.
-- **Owing an answer.** `owes_answer` is true of just the cores that are in the middle of a call or a
-  flush, or are asleep with a call that wasn't deferred, or are awake with a call or a flush to do
-  or a stop to join or release, except those that stand still. So it names every core that keeps the
+  is told to stand still only while a stop is under way. That a release ends it is only tested.
+- **Owing an answer.** `owes_answer` never names a core that's standing still. It names a sleeper
+  just if that has a call that wasn't deferred. It names any other core just if that has a call or a
+  flush to begin or finish, or a stop to join or release. So it names every core that keeps the
   sender of a call or a flush waiting, unless a stop is holding that core.
 - Merging flushes adds no page while one of the eight slots is free.
 - Once a layer is made, sending, polling, answering, switching, sleeping and stopping never
   allocate.
 
-The proofs say what can't happen, in steps that return. They don't say that a core ever gets its
-turn, or that a step doesn't panic. They take `Flush.covers` as the meaning of a flush, and they
-stop at the layer: nothing is proved of `run`.
+The proofs say what can't happen. They don't say that a core ever gets its turn, or that a step
+doesn't panic. They take `Flush.covers` as the meaning of a flush, and they stop at the layer:
+nothing is proved of `run`.
 
 ## What's only tested
 
-- Healthy cores never deadlock, a waiting core is nudged when it can go on, and fair use never
-  panics.
+- Healthy cores never deadlock, and correct use never panics.
+- A release ends its stop and lets the other cores go on, and a core with nothing to do may sleep.
+- A waiting core is nudged (by `next_nudge`) when it can go on, and a request to a space's users
+  nudges no other core outside that space.
 - A flush is done before any call that's sent after it.
 - A stop comes into force without waiting for a sleeper that has only deferred calls.
 - Stops are granted in the order that they were asked for, and compatible flushes do merge.
