@@ -4,6 +4,7 @@ import ../protocol/flushes { FlushSet }
 import ../protocol/layer { Call, Layer }
 import ../protocol/targets { Core }
 import ./agenda { Agenda }
+import ./ledger { Ledger }
 import ./report { Phase, Report, Span, StepId, Timing }
 import ./script { BadScript, Costs, Options, Script, Step, Ticks, validate }
 
@@ -16,6 +17,7 @@ pub fn run(scripts: [Script], options: Options) -> Report fails BadScript {
     layer: Layer.new(scripts.size, options.queue_size, options.kept_spaces),
     agenda: Agenda.new(2 * scripts.size),
     cpus: List.filled(scripts.size, Cpu {}),
+    ledger: Ledger.new(scripts.size),
     keeps_timeline: options.keeps_timeline,
   }
 
@@ -42,6 +44,7 @@ type Machine {
   // way.
   agenda: Agenda,
   cpus: List<Cpu>,
+  ledger: Ledger,
   now: Ticks = 0,
   keeps_timeline: Bool,
   timeline: List<Span> = [],
@@ -57,11 +60,14 @@ type Cpu {
   work_left: Ticks = 0,
   asleep_until: Ticks = 0,
   timings: List<Timing> = [],
-  // For each of its steps, how many targets haven't acted.
+  // For each of its steps, how many targets haven't acted. Those of a flush count as one, since the
+  // ledger reports only the last.
   targets_left: List<u32> = [],
-  // The steps that its next flush will complete, and those that its current one will.
-  queued_flushes: List<StepId> = [],
-  begun_flushes: List<StepId> = [],
+}
+
+fn Cpu.note_target_acted(edit self, index: Size, now: Ticks) {
+  @targets_left[index] -= 1
+  if @targets_left[index] == 0 { @timings[index].completed = now }
 }
 
 fn Machine.into_report(take self) -> Report {
@@ -84,11 +90,11 @@ fn Machine.on_timer(edit self, core: Core) {
       if not @cpus[core].has_interrupt { return @continue_script(core) }
     }
     :calling(step) => {
-      @note_target_acted(step)
+      @cpus[step.core].note_target_acted(step.index, @now)
       @layer.finish(core)
     }
     :flushing => {
-      while @cpus[core].begun_flushes.pop() is some(step) { @note_target_acted(step) }
+      @ledger.finish(core, step => @cpus[step.core].note_target_acted(step.index, @now))
       @layer.finish(core)
     }
     :overhead => {}
@@ -124,8 +130,7 @@ fn Machine.serve(edit self, core: Core) {
         @spend(core, :calling(StepId { core: sender, index: call.function }), call.argument)
       }
       :flush(flushes) => {
-        edit cpu = @cpus[core]
-        swap(edit cpu.queued_flushes, edit cpu.begun_flushes)
+        @ledger.begin(core)
         @spend(core, :flushing, flush_cost(flushes, @costs))
       }
       :wait => @set_phase(core, :waiting)
@@ -158,6 +163,8 @@ fn Machine.continue_script(edit self, core: Core) {
 }
 
 fn Machine.begin_step(edit self, id: StepId, step: Step) {
+  from step
+
   core = id.core
   var target_count: u32 = 0
   match step {
@@ -173,15 +180,12 @@ fn Machine.begin_step(edit self, id: StepId, step: Step) {
       @send_signals(core)
     }
     :flush(targets, flush, mode) => {
-      @layer.each_target(core, targets, target => {
-        target_count += 1
-        @cpus[target].queued_flushes.push(id)
-      })
-
+      if @ledger.send(id, targets) { target_count = 1 }
       @layer.flush(core, targets, flush, mode)
       @send_signals(core)
     }
     :switch(space) => {
+      @ledger.switch(core, space)
       @layer.switch(core, space)
       @spend(core, :overhead, 0)
     }
@@ -218,12 +222,6 @@ fn Machine.end_step(edit self, core: Core) {
   if timing.resumed is not none { return }
   timing.resumed = @now
   if timing.completed is none and cpu.targets_left.last() == 0 { timing.completed = @now }
-}
-
-fn Machine.note_target_acted(edit self, step: StepId) {
-  edit sender = @cpus[step.core]
-  sender.targets_left[step.index] -= 1
-  if sender.targets_left[step.index] == 0 { sender.timings[step.index].completed = @now }
 }
 
 // The sender pays for the interrupts that its request raised, and then polls.
