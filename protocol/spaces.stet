@@ -7,22 +7,26 @@ pub type KeptCount = Size where it >= 1
 
 pub const default_kept_spaces = 6
 
-// A space that the core keeps but isn't in, and whether it has missed a flush since it left.
-data Absence { space: Space, has_missed: Bool = false }
+// A space that the core keeps, and whether it has missed a flush since it left. `entered` is the
+// number of its latest switch there.
+data Kept { entered: Int, space: Space, has_missed: Bool = false }
 
 pub type KeptSpaces {
   pub readonly present: Space? = none,
-  // The first `size` are its absences, from the one that it left longest ago.
-  slots: List<Absence>,
+  // The first `size` are in use. They're sorted by space, so that a flush can search by halves.
+  slots: List<Kept>,
   size: Size = 0,
+  switch_count: Int = 0,
 } where size <= slots.size
-  // It keeps no more spaces than it may, and none of them twice.
-  claim @size + Int(@present is not none) <= @slots.size and @slots.size > 0
+  claim @slots.size > 0
   claim every i in 0..@size {
-    @slots[i].space != @present and every j in 0..i { @slots[j].space != @slots[i].space }
+    every j in 0..i { @slots[j].space < @slots[i].space }
   }
 
-pub spec fn KeptSpaces.is_absent_from(self, space: Space) -> Bool {
+  // It keeps the space that it's in, and has missed no flush there.
+  claim if @present is some(space) { @keeps(space) and not @has_missed(space) }
+
+pub spec fn KeptSpaces.keeps(self, space: Space) -> Bool {
   any i in 0..@size { @slots[i].space == space }
 }
 
@@ -30,8 +34,8 @@ pub spec fn KeptSpaces.has_missed(self, space: Space) -> Bool {
   any i in 0..@size { @slots[i].space == space and @slots[i].has_missed }
 }
 
-pub spec fn KeptSpaces.keeps(self, space: Space) -> Bool {
-  @present == space or @is_absent_from(space)
+pub spec fn KeptSpaces.is_absent_from(self, space: Space) -> Bool {
+  @keeps(space) and @present != space
 }
 
 // Whether the core still keeps this space if it did, and still knows if it missed a flush there.
@@ -50,7 +54,7 @@ pub spec fn KeptSpaces.has_missed_one_more(self, was: KeptSpaces, space: Space) 
 pub fn KeptSpaces.new(capacity: KeptCount) -> KeptSpaces {
   claim result.present is none
 
-  KeptSpaces { slots: List.filled(capacity, Absence { space: 0 }) }
+  KeptSpaces { slots: List.filled(capacity, Kept { entered: 0, space: 0 }) }
 }
 
 // Returns a space that the core now has to flush all of: the one that it came back to, if it missed
@@ -59,17 +63,20 @@ pub fn KeptSpaces.switch(edit self, to: Space?) -> Space? {
   claim @present == to
   claim every space: Space { result == space or @remembers(old self, space) }
 
-  if @present.take() is some(left) {
-    @slots[@size] = Absence { space: left }
-    @size += 1
-  }
-
+  @present = none
   space = try to
+  @switch_count += 1
+  entry = Kept { entered: @switch_count, space }
   var stale: Space? = none
   if @find(space) is some(at) {
-    if @remove(at).has_missed { stale = space }
-  } else if @size == @slots.size {
-    stale = @remove(0).space
+    if replace(edit @slots[at], entry).has_missed { stale = space }
+  } else {
+    if @size == @slots.size {
+      oldest = @slots.find_min_by(kept => kept.entered) else panic("a core has a slot")
+      stale = @remove(oldest).space
+    }
+
+    @insert(entry)
   }
 
   @present = space
@@ -82,6 +89,7 @@ pub fn KeptSpaces.miss_flush(edit self, space: Space) -> Bool {
   claim cost.steps() <= 64
 
   at = @find(space) else return false
+  if @present == space { return false }
   @slots[at].has_missed = true
   true
 }
@@ -92,24 +100,62 @@ pub fn KeptSpaces.drop_flushed(edit self, flushes: FlushSet) {
   claim every space: Space { flushes.covers_all_of(space) or @remembers(old self, space) }
   claim if flushes.items().all(flush => flush is :pages(_)) { cost.steps() <= 64 }
 
-  for at in reverse 0..@size {
-    if flushes.covers_all_of(@slots[at].space) { _ = @remove(at) }
+  for flush in flushes.items() {
+    match flush {
+      :pages(_) => {}
+      :space(space) => if @present != space and @find(space) is some(at) { _ = @remove(at) }
+      :everything => for at in reverse 0..@size {
+        if @present != @slots[at].space { _ = @remove(at) }
+      }
+    }
   }
 }
 
 fn KeptSpaces.find(self, space: Space) -> Size? {
-  @slots[..@size].find_where(absence => absence.space == space)
+  claim if result is some(at) {
+    at < @size and @slots[at].space == space
+  } else {
+    not @keeps(space)
+  }
+
+  // A handful are quicker to look through than to search by halves.
+  if @size <= 8 {
+    return @slots[..@size].find_where(kept => kept.space == space)
+  }
+
+  at = @place_for(space)
+  if at < @size and @slots[at].space == space { at } else { none }
 }
 
-fn KeptSpaces.remove(edit self, at: Size) -> Absence {
+// Returns the slot that has this space, or where it would be inserted.
+fn KeptSpaces.place_for(self, space: Space) -> Size {
+  claim result <= @size and every i in 0..@size { (@slots[i].space < space) == (i < result) }
+
+  @slots[..@size].partition_point(kept => kept.space < space)
+}
+
+fn KeptSpaces.insert(edit self, entry: Kept) {
+  proved require @size < @slots.size and not @keeps(entry.space)
+  claim @keeps(entry.space) and @has_missed(entry.space) == entry.has_missed
+  claim @present == old @present and every space: Space { @remembers(old self, space) }
+
+  at = @place_for(entry.space)
+  @slots.copy_items(at, at + 1, @size - at)
+  @slots[at] = entry
+  @size += 1
+  prove every i in 0..old @size { @slots[i + Int(i >= at)] == old @slots[i] }
+}
+
+fn KeptSpaces.remove(edit self, at: Size) -> Kept {
   require at < @size
-  claim result == old @slots[at] and not @is_absent_from(result.space)
+  proved require @present != @slots[at].space
+  claim result == old @slots[at] and not @keeps(result.space)
   claim @size == old @size - 1 and @slots.size == old @slots.size and @present == old @present
   claim every i in 0..@size { @slots[i] == old @slots[i + Int(i >= at)] }
   claim every space: Space { space == result.space or @remembers(old self, space) }
 
   removed = @slots[at]
   @size -= 1
-  for later in at..@size { @slots[later] = @slots[later + 1] }
+  @slots.copy_items(at + 1, at, @size - at)
   removed
 }

@@ -1,6 +1,9 @@
+import random
 import ./flushes { Flush, Pages }
 
-fn KeptSpaces.absences(self) -> List<Space> { @slots[..@size].map(absence => absence.space) }
+fn KeptSpaces.absences(self) -> List<Space> {
+  @slots[..@size].map(kept => kept.space).filter(space => @present != space)
+}
 
 fn after_visiting(capacity: KeptCount, spaces: [Space?]) -> KeptSpaces {
   var kept = KeptSpaces.new(capacity)
@@ -49,4 +52,36 @@ test absences_after {
   [:space(2), :space(4), :space(5)] => [1, 3]
   [:everything]                     => []
   [:pages(Pages { space: 1, start: 0, end: u64.max_value() })] => [1, 2, 3]
+}
+
+test "many spaces, in any order, are kept just as a list by age keeps them" (seed: u32) {
+  var rng = random.new(seed)
+  capacity = 1 + rng.below(40)
+  spaces = List.filled_by(capacity + 5, _ => u32(rng.below(1 << 32))) + [0, u32.max_value()]
+  var kept = KeptSpaces.new(capacity), by_age = List<Space>(), missed = Set<Space>()
+  for _ in 0..500 {
+    space = spaces[rng.below(spaces.size)]
+    choice = rng.below(200)
+    if choice < 10 {
+      expect kept.switch(none) is none
+    } else if choice < 120 {
+      var stale: Space? = if missed.has(space) { space } else { none }
+      by_age.retain(other => other != space)
+      if by_age.size == capacity { stale = by_age.remove(0) }
+      by_age.push(space)
+      expect kept.switch(space) == stale
+    } else if choice < 180 {
+      is_absent = by_age.has(space) and kept.present != space
+      if is_absent { missed.add(space) }
+      expect kept.miss_flush(space) == is_absent
+    } else {
+      var set = FlushSet.new()
+      set.add(if choice == 180 { :everything } else { :space(space) })
+      kept.drop_flushed(set)
+      by_age.retain(other => kept.present == other or not set.covers(other, 0))
+    }
+
+    missed.retain(other => by_age.has(other) and kept.present != other)
+    expect kept.absences() == by_age.filter(other => kept.present != other).sorted()
+  }
 }
