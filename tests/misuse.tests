@@ -127,6 +127,33 @@ test "a core that doesn't exist can't act, or be asked" {
   expect panics(layer, (edit scratch) => scratch.flush(0, targets, :everything))
 }
 
+shared type Notebook { cores: List<Core> = [] }
+
+fn Notebook.add(edit self, core: Core) { @cores.push(core) }
+fn Notebook.all(self) -> List<Core> { @cores }
+
+// What's noted here outlives a panic.
+shared port Listed = Notebook { add, all }
+
+// Whether a layer of two cores panics when it's asked for these targets, and which ones it lists.
+fn listing(sender: Core, targets: Targets) -> (Bool, List<Core>) {
+  with Listed = Notebook {} {
+    did_panic = panics(Layer.new(2, 1), (edit scratch) => {
+      scratch.each_target(sender, targets, core => Listed.add(core))
+    })
+
+    (did_panic, Listed.all())
+  }
+}
+
+test listing {
+  0, :core(2)           => (true, [])
+  0, Targets.of([1, 9]) => (true, [])
+  9, :others            => (true, [])
+  9, :users(1)          => (true, [])
+  0, :core(1)           => (false, [1])
+}
+
 test "a flush to a space's users has to be of that space, even if it has none" {
   layer = Layer.new(2, 1)
   for space in [Space(1), 2] {
