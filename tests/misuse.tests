@@ -1,5 +1,6 @@
 // Tries each of the layer's methods on a core in each state, and sees which of them panic.
 import crosscall { Call, Core, Flush, Layer, Pages, Space, Targets }
+import random
 import sim
 import tasks
 
@@ -152,6 +153,43 @@ test listing {
   9, :others            => (true, [])
   9, :users(1)          => (true, [])
   0, :core(1)           => (false, [1])
+}
+
+// Each function that takes a core and isn't a `Method`, or that takes targets too.
+type Use = is_running | space_of | owes_answer | call | flush | each_target | each | first_from
+
+fn use_cores(edit layer: Layer, use: Use, core: Core, targets: Targets) {
+  match use {
+    :is_running => _ = layer.is_running(core)
+    :space_of => _ = layer.space_of(core)
+    :owes_answer => _ = layer.owes_answer(core)
+    :call => layer.call(core, targets, job)
+    :flush => layer.flush(core, targets, :space(1))
+    :each_target => layer.each_target(core, targets, target => Listed.add(target))
+    :each => targets.each(core, layer.core_count(), target => Listed.add(target))
+    :first_from => {
+      if targets.first_from(0, core, layer.core_count()) is some(target) { Listed.add(target) }
+    }
+  }
+}
+
+test "naming a missing core is just what panics, and then no core is listed" (seed: u32) {
+  var rng = random.new(seed)
+  core_count = [1, 2, 3, 63, 64, 65][rng.below(6)]
+  near_the_end: List<Core> = [0, core_count - 1, core_count - 1, core_count, core_count + 64]
+  (core, a, b) = (near_the_end[rng.below(5)], near_the_end[rng.below(5)], rng.below(core_count))
+  targets = [Targets.core(a), Targets.of([a, b]), :others, :all, :users(1)][rng.below(5)]
+  for use in Use.all {
+    if use is :each | :first_from and targets is :users(_) { continue }  // Only a layer knows them.
+    names_a = use is not :is_running | :space_of | :owes_answer and targets is :core(_) | :set(_)
+    is_missing = core >= core_count or (names_a and a >= core_count)
+    with Listed = Notebook {} {
+      layer = Layer.new(core_count, 1)
+      expect panics(layer, (edit scratch) => use_cores(edit scratch, use, core, targets))
+        == is_missing
+      expect Listed.all().all(listed => listed < core_count and not is_missing)
+    }
+  }
 }
 
 test "a flush to a space's users has to be of that space, even if it has none" {
