@@ -272,6 +272,8 @@ pub fn Layer.space_of(self, core: Core) -> Space? { @spaces[core].present }
 
 // Visits, in rising order, each core that a request would go to if it were sent now.
 pub fn Layer.each_target(self, sender: Core, targets: Targets, visit: fn(Core)) {
+  require sender < @cores.size and targets.fit(@core_count())
+
   :users(space) = targets else return targets.each(sender, @core_count(), visit)
   for core, kept in @spaces {
     if kept.present == space { visit(core) }
@@ -333,7 +335,7 @@ pub fn Layer.call(
   mode: Mode = :wait,
   is_deferrable: Bool = false,
 ) {
-  require @is_running(sender)
+  require @is_running(sender) and targets.fit(@core_count())
   require @stopped_by() != sender
   claim never allocates
   claim @has_moved_only(old self, sender, :in_layer)
@@ -417,7 +419,7 @@ pub fn Layer.call(
 // standing still is neither disturbed nor waited for. A flush to a space's users has to be of that
 // space, and a core that keeps the space but isn't in it makes up for it when it switches back.
 pub fn Layer.flush(edit self, sender: Core, targets: Targets, flush: Flush, mode: Mode = :wait) {
-  require @is_running(sender)
+  require @is_running(sender) and targets.fit(@core_count())
   require targets.accept(flush)
   claim never allocates
   claim @has_moved_only(old self, sender, :in_layer)

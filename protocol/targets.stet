@@ -62,6 +62,7 @@ pub fn Targets.each(self, sender: Core, core_count: CoreCount, visit: fn(Core)) 
 
 // Returns the lowest target that's numbered `from` or more.
 pub fn Targets.first_from(self, from: Size, sender: Core, core_count: CoreCount) -> Core? {
+  require sender < core_count and @fit(core_count)
   claim self is not :users(_)
   claim if result is some(core) { from <= core < core_count and @include(sender, core, none) }
   claim every core in from..(result else core_count) { not @include(sender, core, none) }
