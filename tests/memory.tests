@@ -1,5 +1,5 @@
 // How much memory the layer and a run ask for, counting what they free again.
-import crosscall { Core, Flush, Pages, Script, Step, Targets }
+import crosscall { Core, Flush, Layer, Pages, Script, Step, Targets }
 import random { Rng }
 import sim
 
@@ -40,4 +40,16 @@ test "a run takes less than a byte for each flush to each core" (seed: u32) {
   without_flushes = bytes_to_run(random_flushes(seed, core_count, 0))
   with_flushes = bytes_to_run(random_flushes(seed, core_count, flush_count))
   expect with_flushes - without_flushes < flush_count * core_count
+}
+
+const readme: [u8] = embed "../README.md"
+
+fn readme_gives(bytes: Int, item: Str) -> Bool { readme.contains(" {bytes} bytes for each {item}") }
+
+fn layer_bytes(core_count: Int, queue_size: Int, kept_spaces: Int) -> Int {
+  sim.bytes_allocated(() => { _ = Layer.new(core_count, queue_size, kept_spaces) })
+}
+
+test "README.md gives the size of a queue's entry" {
+  expect readme_gives((layer_bytes(100, 2, 1) - layer_bytes(100, 1, 1)) / 100, "entry")
 }
