@@ -1,10 +1,11 @@
 // How much memory the layer and a run ask for, counting what they free again.
-import crosscall { Core, Flush, Layer, Pages, Script, Step, Targets }
+import arrays
+import crosscall { Core, Flush, Layer, Options, Pages, Script, Step, Targets }
 import random { Rng }
 import sim
 
-fn bytes_to_run(scripts: [Script]) -> Int {
-  sim.bytes_allocated(() => { _ = crosscall.run(scripts) })
+fn bytes_to_run(scripts: [Script], options: Options = Options {}) -> Int {
+  sim.bytes_allocated(() => { _ = crosscall.run(scripts, options) })
 }
 
 // Cores 0 and 1 send flushes to every kind of target. The rest answer them, or put them off by
@@ -44,7 +45,9 @@ test "a run takes less than a byte for each flush to each core" (seed: u32) {
 
 const readme: [u8] = embed "../README.md"
 
-fn readme_gives(bytes: Int, item: Str) -> Bool { readme.contains(" {bytes} bytes for each {item}") }
+fn readme_gives(bytes: Int, item: Str) -> Bool {
+  readme.replace("\n", " ").contains(" {bytes} bytes for each {item}")
+}
 
 fn layer_bytes(core_count: Int, queue_size: Int, kept_spaces: Int) -> Int {
   sim.bytes_allocated(() => { _ = Layer.new(core_count, queue_size, kept_spaces) })
@@ -52,4 +55,36 @@ fn layer_bytes(core_count: Int, queue_size: Int, kept_spaces: Int) -> Int {
 
 test "README.md gives the size of a queue's entry" {
   expect readme_gives((layer_bytes(100, 2, 1) - layer_bytes(100, 1, 1)) / 100, "entry")
+}
+
+test "README.md gives the rest of a layer's memory" {
+  [small, medium, large] = arrays.map([100, 200, 300], core_count => layer_bytes(core_count, 1, 1))
+  pair = (large - 2 * medium + small) / (2 * 100 * 100)
+  entry = (layer_bytes(100, 2, 1) - small) / 100
+  space = (layer_bytes(100, 1, 2) - small) / 100
+  core = (medium - small - pair * (200 * 200 - 100 * 100)) / 100 - entry - space
+  expect readme_gives(pair, "pair of cores") and readme_gives(space, "space")
+  expect readme_gives(core.round_up(10), "core")
+}
+
+// What a run allocates for each of these steps, while another core sleeps. Each list grows from
+// room for 1,024 to room for 2,048.
+fn bytes_for_each(step: Step, options: Options = Options {}) -> Int {
+  [few, many] = arrays.map([1000, 2000], count => {
+    bytes_to_run([List.filled(count, step), [:sleep(1_000_000)]], options)
+  })
+
+  (many - few) / 1024
+}
+
+test "README.md gives what a run adds to its layer" {
+  [small, large] = arrays.map([128, 256], core_count => {
+    bytes_to_run(List.filled(core_count, [])) - layer_bytes(core_count, 16, 6)
+  })
+
+  step = bytes_for_each(:switch(1))
+  flush = bytes_for_each(:flush(:others, :everything, :wait)) - step
+  span = bytes_for_each(:work(1), Options { keeps_timeline: true }) - step
+  expect readme_gives(((large - small) / 128).round_up(10), "core")
+  expect readme_gives(step, "step") and readme_gives(flush, "flush") and readme_gives(span, "span")
 }
