@@ -21,14 +21,20 @@
    I sent it.
 10. A core runs every deferrable call that it was sent before it goes back to a task from its sleep.
 11. Scripts with no deferrable call give the reports that they gave before there were such calls.
+12. The layer never accepts or hands back a core that doesn't exist. It panics before it lists or
+    asks any.
+13. The layer allocates all of its memory at the start, however large the machine and its options.
+14. A run's memory grows with its scripts, its cores and any timeline, but not with each flush to
+    each sleeper.
+15. Keeping thousands of spaces hardly slows a flush of pages. Only a switch, or a flush of a whole
+    space or of everything, may go through all that a core keeps.
 
 ## Other rules
 - Nothing times out. A caller whose target never answers waits for good. A stop that one core never
   joins doesn't come into force, and the cores that joined it stay still.
 - Flushes are compatible if one flush replaces them exactly: ranges of one address space that
   overlap or touch, and any flush with one that contains it.
-- Memory stays preallocated however large the machine and its options are. One that doesn't fit ends
-  the program, and isn't a `BadScript`.
+- A machine that doesn't fit in memory ends the program, and isn't a `BadScript`.
 - A full queue makes its sender wait for room, even with `:no_wait`. Senders get room in the order
   that they asked.
 - A flush is done before any call that's sent after it, and may overtake earlier calls.

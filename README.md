@@ -168,15 +168,33 @@ To send a deferrable call, write `layer.call(0, :others, call, is_deferrable: tr
 ## Speed and size
 
 In bench/main.stet, a call's round trip through the layer takes about 20 ns. A whole run takes 60 to
-220 ns for each target of a request, on 8 to 8,192 cores. A layer takes 4 bytes for each pair of
-cores. That's 4 MB for 1,024 cores, and 16 GB for the most that it can number, 65,536. Each core's
-queue adds about 20 bytes for each entry, and each space that it can keep adds 8. All of it is
-allocated at the start, however many spaces are used, and a layer that doesn't fit in memory ends
-the program.
+220 ns for each target of a request, on 8 to 8,192 cores.
 
 A request to a space's users looks at every core. On cores that each keep six spaces, an unmap takes
-about 1 µs of a run on 64 cores, and 4 µs on 1,024. A switch looks through the spaces that its core
-keeps.
+about 0.4 µs of a run on 64 cores, and 4 µs on 1,024. A core's spaces are searched by halves, so
+with 4,096 kept it takes 3 to 8 µs on 64 cores. A switch, or a flush of a whole space or of
+everything, may go through all the spaces that its core keeps.
+
+A layer allocates all of its memory at the start, however many spaces are used, and one that doesn't
+fit ends the program. It takes:
+
+- 4 bytes for each pair of cores. That's 4 MB for 1,024 cores, and 16 GB for the most that it can
+  number, 65,536.
+- About 530 bytes for each core.
+- 24 bytes for each entry of each core's queue.
+- 16 bytes for each space that each core can keep.
+
+A run makes a layer, and adds to it as it goes, mostly for its report:
+
+- About 250 bytes for each core.
+- 44 bytes for each step that has begun.
+- 56 bytes for each flush that hasn't completed, however many targets it has.
+- 48 bytes for each span of the timeline, if it keeps one.
+
+The last three are in lists that double as they grow, so they can take up to twice that. The scripts
+are the caller's, and take 80 bytes for each step, and a bit for each core up to the highest in a
+list of targets. In all, 100,000 flushes to 1,023 sleepers take about 23 MB, or 35 MB if each has
+its own list of those cores.
 
 ## What's proved
 
@@ -219,6 +237,9 @@ order of the cores' steps. The first six are stated over whole runs, as seen fro
   flush to begin or finish, or a stop to join or release. So it names every core that keeps the
   sender of a call or a flush waiting, unless a stop is holding that core.
 - Merging flushes adds no page while one of the eight slots is free.
+- Sending a flush to one core, the others, all or a space's users takes no more than a fixed number
+  of steps for each core of the machine, however many spaces they keep. Handing a core a flush of
+  ranges of pages has a fixed limit too. Both are by Stet's model of steps.
 - Once a layer is made, sending, polling, answering, switching, sleeping and stopping never
   allocate.
 
@@ -237,7 +258,9 @@ nothing is proved of `run`.
 - Stops are granted in the order that they were asked for, and compatible flushes do merge.
 - A full core drops the space that it left longest ago, a flush of a whole space ends an absence,
   and a switch flushes no more than it has to.
-- `each_target` visits the cores that a request goes to.
+- `each_target` visits the cores that a request goes to, and no method accepts or lists a core that
+  doesn't exist.
+- The figures for memory are right, and a run's memory doesn't grow with each flush to each sleeper.
 - The counts of interrupts and merged flushes are right.
 - `run` drives the layer as its scripts say, and its times and unanswered cores are right, with or
   without a deadline.
@@ -245,7 +268,8 @@ nothing is proved of `run`.
 The layer is tested over every interleaving of small workloads on two and three cores, on long
 random runs of up to twelve, and against a slow, plain version. The largest that's tested has 4,100
 cores. Reports are compared with times that were worked out by hand, and with the timelines of
-random scripts.
+random scripts. The scripts in test/ check the memory of 100,000 flushes to 1,023 sleepers, and the
+time of as many to cores that keep up to 65,536 spaces.
 
 ## What's checked at run time
 

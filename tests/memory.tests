@@ -88,3 +88,7 @@ test "README.md gives what a run adds to its layer" {
   expect readme_gives(((large - small) / 128).round_up(10), "core")
   expect readme_gives(step, "step") and readme_gives(flush, "flush") and readme_gives(span, "span")
 }
+
+test "README.md gives the size of a script's step" {
+  expect readme_gives(sim.bytes_allocated(() => { _ = List.filled(100, Step.hang) }) / 100, "step")
+}
