@@ -1,10 +1,7 @@
 # Notes
 
 ## Open questions
-- What should a deferrable call do when a sleeper's queue is full? Entries are preallocated and
-  calls don't merge, so it can't be left there. Waiting for the core to wake by itself could strand
-  the sender with nobody to name, against rules 6 and 7. So for now the sleeper is woken to make
-  room.
+None.
 
 ## Rules that must always hold
 1. When my wait ends, every core that I asked has acted, or will before it runs another task.
@@ -18,7 +15,8 @@
 8. Once my wait for a flush to a space's users ends, no core runs a task or a call in that space
    with any of those pages cached from before I asked, however the cores switch, sleep or stop.
 9. A request to a space's users never disturbs or waits for a core that was outside that space when
-   I sent it.
+   I sent it. That means that it needs no answer from one. It can still wait for an interrupt that
+   such a core has pending for one of its targets, and has yet to send.
 10. A core runs every deferrable call that it was sent before it goes back to a task from its sleep.
 11. Scripts with no deferrable call give the reports that they gave before there were such calls.
 12. The layer never accepts or hands back a core that doesn't exist. It panics before it lists or
@@ -41,6 +39,8 @@
 - A core keeps eight separate flushes. A ninth is widened to its address space if that frees a slot,
   and otherwise to everything.
 - A core may be its own target. That takes no interrupt, and isn't counted as one saved.
+- An interrupt is pending, and counted, from the moment of its request, even while its sender is
+  still sending others. A later request to that core waits for it, whoever sent it.
 - An interrupt arrives even if its core has served the request by then, and wakes that core if it
   has since gone to sleep.
 - A call that's running can't send requests of its own.
@@ -64,7 +64,7 @@
 - A flush to a core that's standing still is deferred, as it is for a sleeper.
 - A hung core that nobody asked anything isn't named. One that hangs while it holds a stop is.
 - At a deadline, every core that still owes an answer or a release is named, however recently it was
-  asked.
+  asked, and even if its interrupt hasn't left.
 - A run that's cut short ends with the last thing that happened by its deadline. Its timeline stops
   there too, even in the middle of a task, a call or a flush.
 - Within one tick, cores act from the lowest number up, and then interrupts arrive.

@@ -125,6 +125,22 @@ it owes no answer, and a stop leaves it asleep.
 Calls don't merge, so a sleeper can be left with at most `queue_size` of them, 16 by default. One
 more wakes it, and that call's sender waits until there's room.
 
+## Two answers that can mislead
+
+A core sends its interrupts one after another, but they're all pending, and all counted, from the
+moment of its request. At the default costs, 1,023 of them take 102,300 ticks to send.
+
+- **A request can wait for an interrupt that another core has yet to send.** A core with one pending
+  isn't sent a second, so a later request to it waits for the first, whoever sent that. This can add
+  as long as that sender takes over all of its interrupts. On 1,024 cores, an unmap that takes 1,100
+  ticks by itself takes 99,000 behind a call to the others from a core outside its space. So a
+  request to a space's users needs no answer from a core outside that space, but can be delayed by
+  one.
+- **A run that's cut short counts interrupts that hadn't left by its deadline,** and can name cores
+  that they hadn't reached. On 1,024 cores, with a deadline 2,000 ticks after a call to the others,
+  20 interrupts have left. Yet `interrupts_sent` is 1,023, and `unanswered` names 1,013 healthy
+  cores.
+
 ## Driving the layer yourself
 
 `Layer` is the protocol alone, for an emulator or a scheduler of your own. Each method is one atomic
