@@ -105,3 +105,9 @@ Costs and options are the defaults.
 5. **Keeping many spaces slows every flush.** README.md mentions only unmaps and switches. One core
    that sends itself 100,000 flushes took 6 ms with six spaces kept, about 0.3 s with 4,096, and
    about 5 s with 65,536.
+
+## 2027-01-09, the owner's answers
+
+The bug in `each_target`, the memory of flushes to sleepers, the time of flushes with many spaces
+kept and README.md's figures are fixed. All the other behavior above stays as it is, and README.md
+warns of the second look's first two points.
