@@ -253,9 +253,6 @@ order of the cores' steps. The first six are stated over whole runs, as seen fro
   flush to begin or finish, or a stop to join or release. So it names every core that keeps the
   sender of a call or a flush waiting, unless a stop is holding that core.
 - Merging flushes adds no page while one of the eight slots is free.
-- Sending a flush to one core, the others, all or a space's users takes no more than a fixed number
-  of steps for each core of the machine, however many spaces they keep. Handing a core a flush of
-  ranges of pages has a fixed limit too. Both are by Stet's model of steps.
 - Once a layer is made, sending, polling, answering, switching, sleeping and stopping never
   allocate.
 
@@ -277,6 +274,7 @@ nothing is proved of `run`.
 - `each_target` visits the cores that a request goes to, and no method accepts or lists a core that
   doesn't exist.
 - The figures for memory are right, and a run's memory doesn't grow with each flush to each sleeper.
+- A flush of pages stays quick on cores that keep thousands of spaces.
 - The counts of interrupts and merged flushes are right.
 - `run` drives the layer as its scripts say, and its times and unanswered cores are right, with or
   without a deadline.

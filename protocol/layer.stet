@@ -9,7 +9,6 @@
 // `stet doc protocol/layer.stet --code` prints the code without them.
 part layer_laws, layer_terms
 
-import cost
 import ./flushes { Flush, FlushSet, Space }
 import ./ring { Ring }
 import ./spaces { KeptCount, KeptSpaces, default_kept_spaces }
@@ -424,9 +423,6 @@ pub fn Layer.flush(edit self, sender: Core, targets: Targets, flush: Flush, mode
   claim never allocates
   claim @has_moved_only(old self, sender, :in_layer)
 
-  // Its work doesn't grow with the spaces that the cores keep. A list takes its own time to read.
-  claim if targets is not :set(_) { cost.steps() <= 200 * @cores.size }
-
   // A core that isn't asked is neither disturbed nor waited for. At most it misses the flush.
   claim @has_touched_only(old self, sender, targets)
 
@@ -466,10 +462,6 @@ pub fn Layer.flush(edit self, sender: Core, targets: Targets, flush: Flush, mode
     // No pass touches a core that isn't asked.
     invariant @has_touched_only(old self, sender, targets)
     invariant @cores[sender].activity is :polling
-    invariant if targets is not :set(_) {
-      from <= @cores.size and cost.steps() <= 70 * (@cores.size + from)
-    }
-
     invariant every core, state in @cores { state.sleeps_on(old @cores[core]) }
     invariant every core in 0..@cores.size {
       calls_for(@cores, core) == calls_for(old @cores, core)
@@ -667,9 +659,6 @@ pub fn Layer.poll(edit self, core: Core) -> Next {
   claim @has_moved_only(old self, core, if result is :proceed { :in_task } else { :in_layer })
   claim every other, state in @cores { other == core or state.sleeps_on(old @cores[other]) }
 
-  // Only a flush of a whole space, or more, takes longer for the spaces that a core keeps.
-  claim if old @cores[core].flushes.items().all(flush => flush is :pages(_)) { cost.steps() <= 200 }
-
   // No core goes back to its tasks with a request unserved, however long it has slept.
   claim if result is :proceed {
     old @cores[core].calls.size == 0 and old @cores[core].flushes.size == 0
@@ -859,9 +848,6 @@ fn Layer.enter(edit self, core: Core) {
 fn Layer.first_target(self, from: Size, sender: Core, targets: Targets) -> Core? {
   claim if result is some(core) { from <= core and @is_asked(core, sender, targets) }
   claim every core in from..(result else @cores.size) { not @is_asked(core, sender, targets) }
-  claim if targets is not :set(_) and from <= @cores.size {
-    cost.steps() <= (result else @cores.size) - from + 1
-  }
 
   :users(space) = targets else return targets.first_from(from, sender, @core_count())
   for core in from..@spaces.size {

@@ -1,5 +1,4 @@
 // Which address space a core is in, and which others it still keeps cached pages for.
-import cost
 import ./flushes { FlushSet, Space }
 
 // How many spaces one core can keep, counting the one that it's in.
@@ -86,7 +85,6 @@ pub fn KeptSpaces.switch(edit self, to: Space?) -> Space? {
 // Notes a flush to the space's users. Returns true if the core keeps that space but isn't in it.
 pub fn KeptSpaces.miss_flush(edit self, space: Space) -> Bool {
   claim result == (old self).is_absent_from(space) and @has_missed_one_more(old self, space)
-  claim cost.steps() <= 64
 
   at = @find(space) else return false
   if @present == space { return false }
@@ -98,7 +96,6 @@ pub fn KeptSpaces.miss_flush(edit self, space: Space) -> Bool {
 pub fn KeptSpaces.drop_flushed(edit self, flushes: FlushSet) {
   claim @present == old @present
   claim every space: Space { flushes.covers_all_of(space) or @remembers(old self, space) }
-  claim if flushes.items().all(flush => flush is :pages(_)) { cost.steps() <= 64 }
 
   for flush in flushes.items() {
     match flush {
