@@ -1,5 +1,4 @@
 // How much memory the layer and a run ask for, counting what they free again.
-import arrays
 import crosscall { Core, Flush, Layer, Options, Pages, Script, Step, Targets }
 import random { Rng }
 import sim
@@ -58,7 +57,7 @@ test "README.md gives the size of a queue's entry" {
 }
 
 test "README.md gives the rest of a layer's memory" {
-  [small, medium, large] = arrays.map([100, 200, 300], core_count => layer_bytes(core_count, 1, 1))
+  (small, medium, large) = (layer_bytes(100, 1, 1), layer_bytes(200, 1, 1), layer_bytes(300, 1, 1))
   pair = (large - 2 * medium + small) / (2 * 100 * 100)
   entry = (layer_bytes(100, 2, 1) - small) / 100
   space = (layer_bytes(100, 1, 2) - small) / 100
@@ -70,22 +69,22 @@ test "README.md gives the rest of a layer's memory" {
 // What a run allocates for each of these steps, while another core sleeps. Each list grows from
 // room for 1,024 to room for 2,048.
 fn bytes_for_each(step: Step, options: Options = Options {}) -> Int {
-  [few, many] = arrays.map([1000, 2000], count => {
+  bytes = [1000, 2000].map(count => {
     bytes_to_run([List.filled(count, step), [:sleep(1_000_000)]], options)
   })
 
-  (many - few) / 1024
+  (bytes[1] - bytes[0]) / 1024
 }
 
 test "README.md gives what a run adds to its layer" {
-  [small, large] = arrays.map([128, 256], core_count => {
+  added = [128, 256].map(core_count => {
     bytes_to_run(List.filled(core_count, [])) - layer_bytes(core_count, 16, 6)
   })
 
   step = bytes_for_each(:switch(1))
   flush = bytes_for_each(:flush(:others, :everything, :wait)) - step
   span = bytes_for_each(:work(1), Options { keeps_timeline: true }) - step
-  expect readme_gives(((large - small) / 128).round_up(10), "core")
+  expect readme_gives(((added[1] - added[0]) / 128).round_up(10), "core")
   expect readme_gives(step, "step") and readme_gives(flush, "flush") and readme_gives(span, "span")
 }
 
