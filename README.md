@@ -55,7 +55,7 @@ fn main() {
 | `:deferrable_call(targets, ticks, mode)` | The same, but a target that's asleep runs it when it next wakes. |
 | `:flush(targets, flush, mode)` | Has each target flush `:pages(…)`, `:space(id)` or `:everything`. |
 | `:switch(space)`, `:switch(none)` | Moves to an address space, or to none for kernel work. |
-| `:stop`, `:release` | Stops the machine, and lets it go. In between it may work, flush and switch. |
+| `:stop`, `:release` | Stops the machine without waking any sleeper, and lets it go. In between it may work, flush and switch, but not sleep, stop again or send any call. |
 | `:sleep(ticks)` | Sleeps. An ordinary call wakes it for just long enough to serve its queue. |
 | `:hang` | Locks up for good. |
 
@@ -123,7 +123,7 @@ Core 2 runs the call when it next wakes, for whatever reason, and before its nex
 it owes no answer, and a stop leaves it asleep.
 
 Calls don't merge, so a sleeper can be left with at most `queue_size` of them, 16 by default. One
-more wakes it, and that call's sender waits until there's room.
+more wakes it. That call's sender waits until there's room, but not for the sleeper to run it.
 
 ## Two answers that can mislead
 
@@ -192,7 +192,7 @@ with 4,096 kept it takes 3 to 8 µs on 64 cores. A switch, or a flush of a whole
 everything, may go through all the spaces that its core keeps.
 
 A layer allocates all of its memory at the start, however many spaces are used, and one that doesn't
-fit ends the program. It takes:
+fit ends the program, with no `BadScript`. It takes:
 
 - 4 bytes for each pair of cores. That's 4 MB for 1,024 cores, and 16 GB for the most that it can
   number, 65,536.

@@ -225,7 +225,7 @@ fn Referee.poll(edit self, core: Core) {
 // Rule 8, for a core that was no target. Those that were have debts.
 fn Observed.check_cache(self) { expect not @stale.any(pages => @space == pages.space) }
 
-// Rules 1 and 10.
+// Rule 1.
 fn Referee.resume(edit self, core: Core) {
   expect @cores[core].debts.is_empty()
   @cores[core].check_cache()

@@ -187,7 +187,7 @@ fn check_deferrable_call(report: Report, id: StepId, targets: Targets, ticks: In
     // A timeline can't tell whether a core was asleep in overhead, or in a tick between two spans.
     at = spans.find_where(span => span.start < timing.started < span.end) else continue
     if spans[at].phase is :asleep {
-      // Rule 10.
+      // Rule 1.
       expect spans[at..run else spans.size].all(
         span => span.phase is not :working | :working_masked | :idle | :hung
       )
