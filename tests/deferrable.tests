@@ -80,6 +80,31 @@ test "a sleeper that wakes during a stop runs its deferred call after the releas
   expect ends(report, 1) == [21_250] and report.unanswered == []
 }
 
+test "a sleeper that wakes during one stop runs its deferred call before the next" {
+  report = run([
+    [:work(1000), reload(:core(2)), :stop, :work(20_000), :release],
+    [:work(1000), :stop, :work(1000), :release],
+    [:sleep(10_000), :work(100)],
+  ])
+
+  expect report.timings[0][2].resumed == 1100 and report.timings[1][1].resumed == 21_450
+  expect report.timings[0][1] == timing(1000, 1000, 21_350)
+  expect report.timings[2][1].started == 22_500 and report.unanswered == []
+}
+
+test "one ordinary call puts all of a sleeper's deferred calls ahead of a stop" {
+  report = run([
+    [Step.work(1000)] + List.filled(15, Step.deferrable_call(:core(1), 10_000, :wait)),
+    [:sleep(1_000_000)],
+    [:work(2000), :call(:core(1), 10, :no_wait)],
+    [:work(2100), :stop, :release],
+    [:work(5000)],
+  ])
+
+  expect report.timings[2][1].completed == 154_910 and report.timings[3][1].resumed == 154_960
+  expect ends(report, 4) == [157_110] and report.unanswered == []
+}
+
 test "a reload to a space's users is left only with the sleepers in that space" {
   report = run([
     [:work(1000), reload(:users(1))],
@@ -127,6 +152,21 @@ test "a late interrupt wakes a sleeper, which runs its deferred call but owed no
   expect run(scripts).timings[0][1] == timing(100, 100, 600 + 2000 + 300 + 200)
   expect run(scripts).counts == Counts { interrupts_sent: 1, saved_as_deferred: 1 }
   expect run(scripts, Options { deadline: 2599 }).unanswered == []
+}
+
+test "a deadline names a sleeper that a late interrupt has set to running its deferred call" {
+  scripts: List<Script> = [
+    [:work(1000), :call(:core(1), 10, :no_wait), :work(200), reload(:core(1))],
+    [:work(1100), :sleep(1_000_000)],
+  ]
+
+  report = run(scripts)
+  expect report.timings[0][1].completed == 1110 and report.timings[0][3] == timing(1300, 1300, 4100)
+  expect report.counts == Counts { interrupts_sent: 1, saved_as_deferred: 1 }
+  expect report.unanswered == []
+
+  cut = run(scripts, Options { deadline: 4000 })
+  expect cut.timings[0][3].completed is none and cut.unanswered == [1]
 }
 
 test "a reload that finds a sleeper's queue full wakes it, and waits only for room" {

@@ -52,6 +52,14 @@ test "cores that call each other serve while they wait" {
   expect report.counts == Counts { interrupts_sent: 1, saved_as_polling: 1 }
 }
 
+test "a stream of calls holds up a caller that has its answer" {
+  stream = List.filled(1000, Step.call(:core(0), 200, :no_wait))
+  report = crosscall.run([[:call(:core(2), 10, :wait)], stream, []])
+  expect report.timings[0] == [timing(0, 200_100, 910)]
+  expect report.counts == Counts { interrupts_sent: 1, saved_as_polling: 1000 }
+  expect report.unanswered == []
+}
+
 // When core 1's call of this length lets it go on. Its interrupt from core 0 arrives at 11, after
 // it has served that request, and takes until 14.
 fn resumed_despite_late_interrupt(ticks: Int) -> Int? {
@@ -137,6 +145,12 @@ test "a flush's sender resumes at once, though a sleeper completes it much later
   expect report.timings[1] == [timing(0, 0, 1045), timing(0, 0, 1045)]
   expect report.timings[0] == [timing(0, 1045, 1045)]
   expect report.counts == Counts { saved_as_deferred: 2, flushes_merged: 1 }
+}
+
+test "a sleep that follows many tasks is timed from its own start" {
+  report = crosscall.run([List.filled(1000, Step.work(10)) + [:sleep(1000), :work(100)]])
+  expect report.timings[0][1000] == timing(10_000, 13_000, 13_000)
+  expect report.ended == 13_100 and report.unanswered == []
 }
 
 test "a call wakes a sleeper, which then sleeps out its time" {
@@ -256,6 +270,19 @@ test "a deadline names a stop's stragglers, and then its holder" {
   expect named_at(0, scripts) == [0, 1] and named_at(52, scripts) == [0]
   expect named_at(55, scripts) == [2] and named_at(154, scripts) == [2]
   expect named_at(155, scripts) == []
+}
+
+test "a deadline names a sleeper that's waking for a call, though a hung stop will hold it" {
+  scripts: List<Script> = [
+    [:work(1000), :stop, :hang, :release],
+    [:sleep(1_000_000)],
+    [:work(1100), :call(:core(1), 10, :wait)],
+  ]
+
+  report = crosscall.run(scripts)
+  expect report.timings[0][1].resumed == 1250 and report.timings[2][1].resumed is none
+  expect report.unanswered == [0]
+  expect crosscall.run(scripts, Options { deadline: 3000 }).unanswered == [0, 1]
 }
 
 test "a call that outlasts the clock is never answered" {

@@ -153,6 +153,35 @@ test "a flush that's widened ends an absence too" {
   expect report.counts.saved_as_absent == Int(count == 8)
 }
 
+test "the highest space is told apart from one that has the same low bits" {
+  (high, low) = (u32.max_value(), Space(65_535))
+  report = run([
+    [:work(1000), :flush(:users(high), pages(high), :wait)],
+    [:switch(high), :work(5000)],
+    [:switch(low), :work(5000)],
+    [:switch(high), :switch(low), :work(5000), :switch(high)],
+  ])
+
+  expect report.timings[0][1] == timing(1000, 2100, 2050)
+  expect report.counts == Counts { interrupts_sent: 1, saved_as_absent: 1 }
+  expect ends(report, 1) == [0, 5450] and ends(report, 2) == [0, 5000]
+  expect ends(report, 3) == [0, 0, 5000, 5600] and report.unanswered == []
+}
+
+test "an unmap completes with the users that it was sent to, however cores switch afterward" {
+  report = run([
+    [:work(1000), :flush(:users(1), pages(1), :no_wait)],
+    [:switch(1), :work_masked(3000), :switch(2), :switch(3), :work(100)],
+    [:switch(1), :sleep(10_000), :switch(2)],
+    [:work(1500), :switch(1), :sleep(50_000)],
+  ])
+
+  expect report.timings[0][1] == timing(1000, 1100, 12_150)
+  expect report.timings[1][2].started == 3450
+  expect report.counts == Counts { interrupts_sent: 1, saved_as_deferred: 1 }
+  expect report.unanswered == []
+}
+
 test "the README's unmap, with a thread that has moved" {
   report = run([
     [:switch(1), :work(1000), unmap],
