@@ -51,29 +51,54 @@ pub spec fn Targets.include(self, sender: Int, core: Int, present: Space?) -> Bo
   }
 }
 
+// Returns the lowest target that's wanted, and is numbered `from` or more. This is the one search
+// for targets, and the one check that they and their sender exist. `space_of` gives the space that
+// a core is in when the request is sent.
+pub fn first_target(
+  targets: Targets,
+  from: Size,
+  sender: Core,
+  core_count: CoreCount,
+  space_of: pure fn(Core) -> Space?,
+  is_wanted: pure fn(Core) -> Bool,
+) -> Core? {
+  require sender < core_count and targets.fit(core_count)
+
+  match targets {
+    :core(core) => if from <= core and is_wanted(core) { return core }
+    :set(set) => {
+      var core = try set.first_from(from)
+      while not is_wanted(core) { core = try set.first_from(core + 1) }
+      return core
+    }
+    :others | :all => for core in from..core_count {
+      if (core != sender or targets is :all) and is_wanted(core) { return core }
+    }
+    :users(space) => for core in from..core_count {
+      if space_of(core) == space and is_wanted(core) { return core }
+    }
+  }
+
+  none
+}
+
+// Returns the lowest target that's numbered `from` or more, for an importer that has no layer. It
+// panics for a space's users.
+pub fn Targets.first_from(self, from: Size, sender: Core, core_count: CoreCount) -> Core? {
+  claim self is not :users(_)
+  claim if result is some(core) { from <= core < core_count and @include(sender, core, none) }
+  claim every core in from..(result else core_count) { not @include(sender, core, none) }
+
+  first = first_target(self, from, sender, core_count, _ => none, _ => true)
+  if self is :users(_) { panic("only a layer knows a space's users") }
+  first
+}
+
 // Visits each target once, in rising order. For a space's users, see `Layer.each_target`.
 pub fn Targets.each(self, sender: Core, core_count: CoreCount, visit: fn(Core)) {
   var from: Size = 0
   while @first_from(from, sender, core_count) is some(core) {
     visit(core)
     from = core + 1
-  }
-}
-
-// Returns the lowest target that's numbered `from` or more.
-pub fn Targets.first_from(self, from: Size, sender: Core, core_count: CoreCount) -> Core? {
-  require sender < core_count and @fit(core_count)
-  claim self is not :users(_)
-  claim if result is some(core) { from <= core < core_count and @include(sender, core, none) }
-  claim every core in from..(result else core_count) { not @include(sender, core, none) }
-
-  match self {
-    :core(core) => if from <= core { core } else { none }
-    :set(set) => try set.first_from(from)
-    :others | :all => {
-      core = if self is :others and from == sender { from + 1 } else { from }
-      if core < core_count { core } else { none }
-    }
-    :users(_) => panic("only a layer knows a space's users")
   }
 }

@@ -2,7 +2,7 @@
 // every flush to every sleeper. So flushes are numbered as they're sent, and each waits on just its
 // lowest target that hasn't done it. When that one has, it moves on to the next.
 import ../protocol/flushes { Space }
-import ../protocol/targets { Core, CoreCount, Targets }
+import ../protocol/targets { Core, CoreCount, Targets, first_target }
 import ./report { StepId }
 
 pub type Ledger {
@@ -82,19 +82,14 @@ fn Ledger.move_on(edit self, at: Size, from: Size) -> Bool {
   owing is not none
 }
 
+// Returns the flush's lowest target that hasn't done it, and is numbered `from` or more.
 fn Ledger.first_owing(self, flush: Slot, from: Size) -> Core? {
-  if flush.targets is :users(space) {
-    at = try @cores[from..].find_where(
-      account => account.space_at(flush.number) == space and account.settled_at <= flush.number
-    )
-
-    return from + at
-  }
-
-  var core = try flush.targets.first_from(from, flush.step.core, @cores.size)
-  while @cores[core].settled_at > flush.number {
-    core = try flush.targets.first_from(core + 1, flush.step.core, @cores.size)
-  }
-
-  core
+  first_target(
+    flush.targets,
+    from,
+    flush.step.core,
+    @cores.size,
+    space_of: core => @cores[core].space_at(flush.number),
+    is_wanted: core => @cores[core].settled_at <= flush.number,
+  )
 }

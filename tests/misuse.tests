@@ -192,6 +192,13 @@ test "naming a missing core is just what panics, and then no core is listed" (se
   }
 }
 
+test "only a layer lists a space's users, wherever the search begins" {
+  (layer, users) = (Layer.new(2, 1), Targets.users(1))
+  expect panics(layer, (edit _scratch) => users.each(0, 2, _ => {}))
+  from = each(0, 1, 2)
+  expect panics(layer, (edit _scratch) => { _ = users.first_from(from, 0, 2) })
+}
+
 test "a flush to a space's users has to be of that space, even if it has none" {
   layer = Layer.new(2, 1)
   for space in [Space(1), 2] {
