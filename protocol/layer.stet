@@ -83,16 +83,16 @@ type CoreState {
   flush_waiters: Ring<u16>,
   // How many calls are left in the batch that it's serving.
   batch_calls: Size = 0,
-  stop_request: StopRequest = :absent,
+  stop_request: StopRequest = :not_asked,
 }
 
 fn CoreState.has_work(self) -> Bool {
-  not @calls.is_empty() or not @flushes.is_empty() or @stop_request is not :absent
+  not @calls.is_empty() or not @flushes.is_empty() or @stop_request is not :not_asked
 }
 
-// Whether the core is at rest in a way that only `poll` can end, so that it's bound to do its
-// flushes before it runs anything else.
-fn CoreState.is_bound(self) -> Bool { @activity is :asleep | :still }
+// A core at rest runs nothing until it polls, and `poll` then begins with its flushes. So a flush
+// needn't disturb it or wait for it.
+fn CoreState.is_at_rest(self) -> Bool { @activity is :asleep | :still }
 
 // Whether a deferrable call can be left for the core to find when it wakes. A full queue has to be
 // served now, or the sender could wait for room for good.
@@ -102,9 +102,10 @@ fn CoreState.can_defer_call(self) -> Bool { @activity is :asleep and not @calls.
 type Interrupt = clear | raised | sent
 
 // A request that this core stand still, which it does at the end of a batch.
-type StopRequest = absent | queued | in_batch
+type StopRequest = not_asked | queued | in_batch
 
-type Stop = absent | gathering(Core) | in_force(Core)
+// The stop whose turn it is. It gathers the other cores, and is then in force until its release.
+type Stop = no_stop | gathering(Core) | in_force(Core)
 
 pub type Layer {
   cores: List<CoreState>,
@@ -112,7 +113,7 @@ pub type Layer {
   spaces: List<KeptSpaces>,
   interrupts: Ring<u16>,
   nudges: Ring<u16>,
-  current_stop: Stop = :absent,
+  current_stop: Stop = :no_stop,
   // How many cores have been asked to stand still, and haven't yet.
   stragglers: Size = 0,
   // The cores whose stops come after the current one, oldest first.
@@ -218,7 +219,7 @@ pub type Layer {
     every core, state in @cores { state.calls.capacity() == old @cores[core].calls.capacity() }
   }
 
-  // A core that's bound to flush stays so, whatever else it's asked.
+  // A core that must flush first still must, whatever else it's asked.
   claim every pub method except [poll] {
     every core, state in @cores {
       if old @cores[core].must_flush_first() { state.must_flush_first() }
@@ -302,7 +303,7 @@ pub fn Layer.owes_answer(self, core: Core) -> Bool {
     asked = @cores[core]
     has_duty_if_awake = calls_for(@cores, core).size > 0
       or asked.flushes.size > 0
-      or asked.stop_request is not :absent
+      or asked.stop_request is not :not_asked
       or @current_stop == :in_force(core)
     result
       == (asked.work_in_hand() is not none
@@ -441,7 +442,7 @@ pub fn Layer.flush(edit self, sender: Core, targets: Targets, flush: Flush, mode
     }
   }
 
-  // A sender that waits is held up by each target that isn't bound to flush first.
+  // A sender that waits is held up by each target that isn't at rest. The others must flush first.
   claim if (old self).are_batches_sound() {
     every core, state in @cores {
       if mode is :wait and (old self).is_asked(core, sender, targets) {
@@ -488,7 +489,7 @@ pub fn Layer.flush(edit self, sender: Core, targets: Targets, flush: Flush, mode
 
     invariant every core, state in @cores {
       was = old @cores[core]
-      state.is_bound() == was.is_bound()
+      state.is_at_rest() == was.is_at_rest()
         and state.work_in_hand() == was.work_in_hand()
         and (state.interrupt is :sent) == (was.interrupt is :sent)
         and (state.must_flush_first() or not was.must_flush_first())
@@ -496,7 +497,7 @@ pub fn Layer.flush(edit self, sender: Core, targets: Targets, flush: Flush, mode
 
     from = target + 1
     @queue_flush(target, flush)
-    if @cores[target].is_bound() {
+    if @cores[target].is_at_rest() {
       @counts.saved_as_deferred += 1
       continue
     }
@@ -524,7 +525,7 @@ pub fn Layer.switch(edit self, core: Core, space: Space?) {
         and any stale: Space { state.flushes.is_merge_of(was.flushes, :space(stale)) })
   }
 
-  // The core forgets a space, or that it missed a flush there, only if it's bound to flush it all.
+  // The core forgets a space, or that it missed a flush there, only if it must first flush it all.
   claim if (old self).are_batches_sound() {
     every other, kept in @spaces {
       every known: Space {
@@ -552,7 +553,7 @@ pub fn Layer.stop(edit self, sender: Core) {
   @cores[sender].awaited += 1  // Its turn counts as an answer.
   @stoppers.push(u16(sender))
   prove every core in 0..@cores.size { answers_due(@cores, core) == answers_due(old @cores, core) }
-  if @current_stop is :absent { @begin_next_stop() }
+  if @current_stop is :no_stop { @begin_next_stop() }
 }
 
 // Ends the stop that's in force. Its holder then has to poll, since another stop may be next.
@@ -561,7 +562,7 @@ pub fn Layer.release(edit self, holder: Core) {
   claim never allocates
   claim @has_moved_only(old self, holder, :in_layer)
 
-  @current_stop = :absent
+  @current_stop = :no_stop
   @enter(holder)
   for core in 0..@core_count() {
     invariant every earlier in 0..core { @cores[earlier].activity is not :still }
@@ -736,7 +737,7 @@ pub fn Layer.poll(edit self, core: Core) -> Next {
     }
   }
 
-  // A core that's bound to flush is given nothing else to do until it has.
+  // A core that must flush first is given nothing else to do until it has.
   claim if old @cores[core].must_flush_first() { result is :flush(_) | :stand_still }
 
   // A core that has asked for a stop goes on only with that stop in force.
@@ -760,7 +761,7 @@ pub fn Layer.poll(edit self, core: Core) -> Next {
   }
 
   // A core is told to stand still only from when a stop's turn comes until its release.
-  claim if (old self).is_stop_sound() and result is :stand_still { @current_stop is not :absent }
+  claim if (old self).is_stop_sound() and result is :stand_still { @current_stop is not :no_stop }
 
   @enter(core)
   edit state = @cores[core]
@@ -836,7 +837,9 @@ pub fn Layer.finish(edit self, core: Core) {
 
 fn Layer.enter(edit self, core: Core) {
   edit state = @cores[core]
-  if state.activity is :asleep and state.stop_request is :absent and @current_stop is not :absent {
+  if state.activity is :asleep
+      and state.stop_request is :not_asked
+      and @current_stop is not :no_stop {
     state.activity = :still  // The stop has been counting on this core's sleep.
   } else if state.activity is :running | :asleep {
     state.activity = :polling
@@ -861,7 +864,7 @@ fn Layer.pass_over_absent(edit self, sender: Core, space: Space) {
 }
 
 fn Layer.begin_next_stop(edit self) {
-  require @current_stop is :absent
+  require @current_stop is :no_stop
   claim if (old self).is_stop_sound() { @is_stop_sound() }
   claim if (old self).are_interrupts_sound() { @are_interrupts_sound() }
   claim if (old self).are_waits_sound() { @are_waits_sound() }
@@ -877,8 +880,8 @@ fn Layer.begin_next_stop(edit self) {
   for core in 0..@core_count() {
     invariant @current_stop == :gathering(sender) and are_asked_or_at_rest(@cores[..core], sender)
     invariant if (old self).is_stop_sound() {
-      @stragglers == @cores.count(state => state.stop_request is not :absent)
-        and every later in core..@cores.size { @cores[later].stop_request is :absent }
+      @stragglers == @cores.count(state => state.stop_request is not :not_asked)
+        and every later in core..@cores.size { @cores[later].stop_request is :not_asked }
     }
 
     invariant if (old self).are_interrupts_sound() { @are_interrupts_sound() }
@@ -906,7 +909,7 @@ fn Layer.begin_next_stop(edit self) {
 }
 
 fn Layer.join_stop(edit self, core: Core) {
-  @cores[core].stop_request = :absent
+  @cores[core].stop_request = :not_asked
   @cores[core].activity = :still
   @stragglers -= 1
   if @stragglers == 0 and @current_stop is :gathering(sender) { @nudge(sender) }

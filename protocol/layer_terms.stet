@@ -32,16 +32,17 @@ spec fn Layer.has_touched_only(self, before: Layer, sender: Core, targets: Targe
 // What every method preserves, so that a stop comes into force only over cores that are at rest,
 // and no core is held without one.
 pub spec fn Layer.is_stop_sound(self) -> Bool {
-  @stragglers == @cores.count(state => state.stop_request is not :absent) and match @current_stop {
-    :absent => @stragglers == 0 and every state in @cores { state.activity is not :still }
-    :gathering(sender) => are_asked_or_at_rest(@cores, sender)
-    :in_force(holder) => @stragglers == 0 and are_asked_or_at_rest(@cores, holder)
-  }
+  @stragglers == @cores.count(state => state.stop_request is not :not_asked)
+    and match @current_stop {
+      :no_stop => @stragglers == 0 and every state in @cores { state.activity is not :still }
+      :gathering(sender) => are_asked_or_at_rest(@cores, sender)
+      :in_force(holder) => @stragglers == 0 and are_asked_or_at_rest(@cores, holder)
+    }
 }
 
 spec fn are_asked_or_at_rest(cores: [CoreState], sender: Int) -> Bool {
   every core, state in cores {
-    core == sender or state.stop_request is not :absent or state.activity is :asleep | :still
+    core == sender or state.stop_request is not :not_asked or state.activity is :asleep | :still
   }
 }
 
@@ -60,8 +61,8 @@ pub spec fn Layer.are_interrupts_sound(self) -> Bool {
 // Whether the core has a request that can't be put off, and wouldn't otherwise look at its queue.
 spec fn CoreState.needs_interrupt(self) -> Bool {
   match @activity {
-    :running => @calls.size > 0 or @stop_request is not :absent or @flushes.size > 0
-    :asleep => @is_roused or @stop_request is not :absent
+    :running => @calls.size > 0 or @stop_request is not :not_asked or @flushes.size > 0
+    :asleep => @is_roused or @stop_request is not :not_asked
     :polling | :spinning | :still | :calling(_, _) | :flushing(_) => false
   }
 }
@@ -111,7 +112,7 @@ spec fn CoreState.has_only_deferred_calls(self) -> Bool {
 
 // Whether the core is asleep, and nothing that it has been asked calls for it to wake.
 spec fn CoreState.is_left_asleep(self) -> Bool {
-  @activity is :asleep and not @is_roused and @stop_request is :absent
+  @activity is :asleep and not @is_roused and @stop_request is :not_asked
 }
 
 // Whether a core that had been left asleep still is, with no new interrupt.
@@ -220,7 +221,7 @@ spec fn CoreState.begun_waiter_count(self) -> Int {
   if @activity is :flushing(waiters) { min(waiters, @flush_waiters.size) } else { 0 }
 }
 
-// A core at rest is bound to flush first, and holds nobody up. Any other holds up the sender.
+// A core at rest must flush first, and holds nobody up. Any other holds up the sender.
 spec fn CoreState.has_promised_flush(self, was: CoreState, sender: Core) -> Bool {
   if was.activity is :asleep | :still {
     @must_flush_first() and @next_flush_waiters() == was.next_flush_waiters()
