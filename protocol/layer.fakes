@@ -7,9 +7,8 @@ pub fn forget_history(edit layer: Layer) {
   rewind(edit layer.stoppers, 0)
   for edit state in layer.cores {
     rewind(edit state.calls, blank_entry)
-    rewind(edit state.blocked_senders, 0)
+    rewind(edit state.blocked.senders, 0)
     rewind(edit state.flush_waiters, 0)
-    if state.activity is not :asleep { state.is_roused = false }
     if state.flushes.is_empty() { state.flushes = FlushSet.new() }
   }
 }
