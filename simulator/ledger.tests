@@ -43,18 +43,18 @@ test "a flush completes just when the last core that had it on its list is done"
         if state.is_target(other, core, targets) { state.queued.push(step) }
       }
 
-      expect ledger.send(step, targets) == plain.any(state => state.queued.has(step))
+      expect ledger.send_flush(step, targets) == plain.any(state => state.queued.has(step))
     } else if not plain[core].begun.is_empty() {
       var completed = List<StepId>()
-      ledger.finish(core, step => completed.push(step))
+      ledger.finish_flushes(core, step => completed.push(step))
       plain[core].is_switching = false
       done = replace(edit plain[core].begun, [])
       expect completed.sorted_by(step => step.index)
         == done.filter(step => not plain.any(state => (state.queued + state.begun).has(step)))
     } else if plain[core].is_switching or rng.chance(0.3) {
-      ledger.begin(core)
+      ledger.begin_flushes(core)
       plain[core].begun = replace(edit plain[core].queued, [])
-      if plain[core].begun.is_empty() { ledger.finish(core, _ => panic("it owed nothing")) }
+      if plain[core].begun.is_empty() { ledger.finish_flushes(core, _ => panic("it owed nothing")) }
     } else {
       space = [some(Space(0)), 1, 2, none][rng.below(4)]
       ledger.switch(core, space)
@@ -62,4 +62,19 @@ test "a flush completes just when the last core that had it on its list is done"
       plain[core].is_switching = not plain[core].queued.is_empty()
     }
   }
+}
+
+test "a call completes with the last of the targets that it had when it was sent" {
+  (enter, leave, call) = (Step.switch(1), Step.switch(none), Step.call(:users(1), 10, :wait))
+  var ledger = Ledger.new(3)
+  expect not ledger.begin_step(StepId { core: 0, index: 0 }, call)  // The space has no users yet.
+  for core in [1, 2] {
+    expect not ledger.begin_step(StepId { core, index: 0 }, enter)
+  }
+
+  id = StepId { core: 0, index: 1 }
+  expect ledger.begin_step(id, call)
+  expect not ledger.begin_step(StepId { core: 2, index: 1 }, leave)
+  expect not ledger.finish_call(id)
+  expect ledger.finish_call(id)
 }

@@ -1,5 +1,5 @@
-// Runs scripts on a Layer, in simulated time. The layer decides what each core does, and this
-// module only decides when.
+// Runs scripts on a Layer, in simulated time. The layer decides what each core does, this module
+// decides when, and the ledger says when a request has completed.
 import ../protocol/flushes { FlushSet }
 import ../protocol/layer { Call, Layer }
 import ../protocol/targets { Core }
@@ -56,19 +56,15 @@ type Cpu {
   since: Ticks = 0,
   // Whether an interrupt has arrived that it hasn't taken.
   has_interrupt: Bool = false,
+  // Whether its latest step is a request with any targets. Any other completes as it resumes.
+  has_targets: Bool = false,
   // What's left of the task that it's running, as of `since`.
   work_left: Ticks = 0,
   asleep_until: Ticks = 0,
   timings: List<Timing> = [],
-  // For each of its steps, how many targets haven't acted. Those of a flush count as one, since the
-  // ledger reports only the last.
-  targets_left: List<u32> = [],
 }
 
-fn Cpu.note_target_acted(edit self, index: Size, now: Ticks) {
-  @targets_left[index] -= 1
-  if @targets_left[index] == 0 { @timings[index].completed = now }
-}
+fn Cpu.complete(edit self, index: Size, now: Ticks) { @timings[index].completed = now }
 
 fn Machine.into_report(take self) -> Report {
   var unanswered = List<Core>()
@@ -90,11 +86,11 @@ fn Machine.on_timer(edit self, core: Core) {
       if not @cpus[core].has_interrupt { return @continue_script(core) }
     }
     :calling(step) => {
-      @cpus[step.core].note_target_acted(step.index, @now)
+      if @ledger.finish_call(step) { @cpus[step.core].complete(step.index, @now) }
       @layer.finish(core)
     }
     :flushing => {
-      @ledger.finish(core, step => @cpus[step.core].note_target_acted(step.index, @now))
+      @ledger.finish_flushes(core, step => @cpus[step.core].complete(step.index, @now))
       @layer.finish(core)
     }
     :overhead => {}
@@ -130,7 +126,7 @@ fn Machine.serve(edit self, core: Core) {
         @spend(core, :calling(StepId { core: sender, index: call.function }), call.argument)
       }
       :flush(flushes) => {
-        @ledger.begin(core)
+        @ledger.begin_flushes(core)
         @spend(core, :flushing, flush_cost(flushes, @costs))
       }
       :wait => @set_phase(core, :waiting)
@@ -159,14 +155,14 @@ fn Machine.continue_script(edit self, core: Core) {
   @end_step(core)
   index = @cpus[core].timings.size
   step = @scripts[core].get(index) else return @set_phase(core, :idle)
-  @begin_step(StepId { core, index }, step)
+  id = StepId { core, index }
+  @cpus[core].timings.push(Timing { started: @now })
+  @cpus[core].has_targets = @ledger.begin_step(id, step)
+  @begin_step(id, step)
 }
 
 fn Machine.begin_step(edit self, id: StepId, step: Step) {
-  from step
-
   core = id.core
-  var target_count: u32 = 0
   match step {
     :work(ticks) => {
       @cpus[core].work_left = ticks
@@ -174,18 +170,15 @@ fn Machine.begin_step(edit self, id: StepId, step: Step) {
     }
     :work_masked(ticks) => @spend(core, :working_masked, ticks)
     :call(targets, ticks, mode) | :deferrable_call(targets, ticks, mode) => {
-      @layer.each_target(core, targets, _ => { target_count += 1 })
       call = Call { function: id.index, argument: ticks }
       @layer.call(core, targets, call, mode, is_deferrable: step is :deferrable_call(_, _, _))
       @send_signals(core)
     }
     :flush(targets, flush, mode) => {
-      if @ledger.send(id, targets) { target_count = 1 }
       @layer.flush(core, targets, flush, mode)
       @send_signals(core)
     }
     :switch(space) => {
-      @ledger.switch(core, space)
       @layer.switch(core, space)
       @spend(core, :overhead, 0)
     }
@@ -203,9 +196,6 @@ fn Machine.begin_step(edit self, id: StepId, step: Step) {
     }
     :hang => @set_phase(core, :hung)
   }
-
-  @cpus[core].timings.push(Timing { started: @now })
-  @cpus[core].targets_left.push(target_count)
 }
 
 // If the layer refuses, the core polls, and `continue_script` then tries again.
@@ -221,7 +211,7 @@ fn Machine.end_step(edit self, core: Core) {
   edit timing = cpu.timings.last() else return
   if timing.resumed is not none { return }
   timing.resumed = @now
-  if timing.completed is none and cpu.targets_left.last() == 0 { timing.completed = @now }
+  if not cpu.has_targets { timing.completed = @now }
 }
 
 // The sender pays for the interrupts that its request raised, and then polls.
