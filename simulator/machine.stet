@@ -123,7 +123,8 @@ fn Machine.serve(edit self, core: Core) {
   } else {
     match @layer.poll(core) {
       :run(sender, call) => {
-        @spend(core, :calling(StepId { core: sender, index: call.function }), call.argument)
+        (step, ticks) = unpack_call(sender, call)
+        @spend(core, :calling(step), ticks)
       }
       :flush(flushes) => {
         @ledger.begin_flushes(core)
@@ -136,6 +137,14 @@ fn Machine.serve(edit self, core: Core) {
   }
 
   @pass_on_nudges()
+}
+
+// A simulated call has no code to run. Its target needs only the step that sent it and how long it
+// takes, so the call's two numbers carry those, and the machine keeps no table of calls.
+fn pack_call(step: StepId, ticks: Ticks) -> Call { Call { function: step.index, argument: ticks } }
+
+fn unpack_call(sender: Core, call: Call) -> (StepId, Ticks) {
+  (StepId { core: sender, index: call.function }, call.argument)
 }
 
 fn flush_cost(flushes: FlushSet, costs: Costs) -> Ticks {
@@ -170,8 +179,8 @@ fn Machine.begin_step(edit self, id: StepId, step: Step) {
     }
     :work_masked(ticks) => @spend(core, :working_masked, ticks)
     :call(targets, ticks, mode) | :deferrable_call(targets, ticks, mode) => {
-      call = Call { function: id.index, argument: ticks }
-      @layer.call(core, targets, call, mode, is_deferrable: step is :deferrable_call(_, _, _))
+      is_deferrable = step is :deferrable_call(_, _, _)
+      @layer.call(core, targets, pack_call(id, ticks), mode, is_deferrable)
       @send_signals(core)
     }
     :flush(targets, flush, mode) => {
@@ -180,7 +189,7 @@ fn Machine.begin_step(edit self, id: StepId, step: Step) {
     }
     :switch(space) => {
       @layer.switch(core, space)
-      @spend(core, :overhead, 0)
+      @poll_next(core)
     }
     :sleep(ticks) => {
       @cpus[core].asleep_until = later(@now, ticks)
@@ -200,7 +209,7 @@ fn Machine.begin_step(edit self, id: StepId, step: Step) {
 
 // If the layer refuses, the core polls, and `continue_script` then tries again.
 fn Machine.go_to_sleep(edit self, core: Core) {
-  if not @layer.try_sleep(core) { return @spend(core, :overhead, 0) }
+  if not @layer.try_sleep(core) { return @poll_next(core) }
   @set_phase(core, :asleep)
   @agenda.set(core, @cpus[core].asleep_until)
 }
@@ -231,6 +240,10 @@ fn Machine.pass_on_nudges(edit self) {
     if @cpus[core].phase is :waiting | :still { @spend(core, :overhead, @costs.notice) }
   }
 }
+
+// Has the core poll in this same tick, as it does at the end of any overhead. Calling `serve` here
+// would recurse once for each step in a row that takes no time.
+fn Machine.poll_next(edit self, core: Core) { @spend(core, :overhead, 0) }
 
 fn Machine.spend(edit self, core: Core, phase: Phase, ticks: Ticks) {
   @set_phase(core, phase)
