@@ -49,13 +49,12 @@ pub fn Ledger.begin_step(edit self, id: StepId, step: Step) -> Bool {
   from step
 
   @calls_left[id.core].push(0)
-  match step {
-    :call(targets, _, _) | :deferrable_call(targets, _, _) => return @send_call(id, targets)
-    :flush(targets, _, _) => return @send_flush(id, targets)
-    :switch(space) => @switch(id.core, space)
-    :work(_) | :work_masked(_) | :sleep(_) | :stop | :release | :hang => {}
+  if step is :call(targets, _, _) | :deferrable_call(targets, _, _) {
+    return @send_call(id, targets)
   }
 
+  if step is :flush(targets, _, _) { return @send_flush(id, targets) }
+  if step is :switch(space) { @switch(id.core, space) }
   false
 }
 
