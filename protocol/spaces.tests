@@ -1,5 +1,6 @@
 import random
-import ./flushes { Flush, Pages }
+import ../tests/helpers { pages }
+import ./flushes { Flush }
 
 fn KeptSpaces.absences(self) -> List<Space> {
   @slots[..@size].map(kept => kept.space).filter(space => @present != space)
@@ -51,7 +52,7 @@ test absences_after {
   [:space(1)]                       => [2, 3]
   [:space(2), :space(4), :space(5)] => [1, 3]
   [:everything]                     => []
-  [:pages(Pages { space: 1, start: 0, end: u64.max_value() })] => [1, 2, 3]
+  [pages(0, u64.max_value())]       => [1, 2, 3]
 }
 
 test "many spaces, in any order, are kept just as a list by age keeps them" (seed: u32) {

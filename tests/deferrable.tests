@@ -1,13 +1,6 @@
 // Runs with deferrable calls, at the default costs. Their times were worked out by hand.
-import crosscall { Counts, Mode, Options, Report, Script, Step, Targets, Timing, run }
-
-fn reload(targets: Targets, mode: Mode = :wait) -> Step { :deferrable_call(targets, 200, mode) }
-
-fn timing(started: Int, resumed: Int?, completed: Int?) -> Timing {
-  Timing { started, resumed, completed }
-}
-
-fn ends(report: Report, core: Int) -> List<Int?> { report.timings[core].map(step => step.resumed) }
+import crosscall { Counts, Mode, Options, Script, Step, run }
+import ./helpers { ends, reload, timing }
 
 fn one_awake_and_one_asleep() -> List<Script> {
   [[:work(1000), reload(:others)], [:work(5000)], [:sleep(10_000), :work(100)]]

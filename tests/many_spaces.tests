@@ -1,7 +1,8 @@
 // A test's processor time is counted in calls and passes of loops, so it's the same on any machine.
-import crosscall { Core, Layer, Mode, Pages, Space, Targets }
+import crosscall { Core, Layer, Mode, Space, Targets }
 import random { Rng }
 import tasks
+import ./helpers { pages }
 
 const core_count = 3
 
@@ -30,8 +31,7 @@ fn send_flushes(take layer: Layer, spaces: [Space], take rng: Rng) {
     in_use = layer.space_of(other) else panic("every core has switched")
     space = [in_use, spaces[rng.below(spaces.size)], u32(rng.below(1 << 32))][rng.below(3)]
     targets = [Targets.users(space), :core(other), Targets.of([other]), :others, :all][rng.below(5)]
-    pages = Pages { space, start: page, end: page + 1 }
-    layer.flush(sender, targets, :pages(pages), Mode.all[rng.below(2)])
+    layer.flush(sender, targets, pages(page, page + 1, space), Mode.all[rng.below(2)])
     for core in 0..core_count { serve(edit layer, core) }
     serve(edit layer, sender)
   }

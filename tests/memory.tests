@@ -1,7 +1,8 @@
 // How much memory the layer and a run ask for, counting what they free again.
-import crosscall { Core, Flush, Layer, Options, Pages, Script, Step, Targets }
+import crosscall { Core, Flush, Layer, Options, Script, Step, Targets }
 import random { Rng }
 import sim
+import ./helpers { pages }
 
 fn bytes_to_run(scripts: [Script], options: Options = Options {}) -> Int {
   sim.bytes_allocated(() => { _ = crosscall.run(scripts, options) })
@@ -31,7 +32,7 @@ fn random_flush(edit rng: Rng, core_count: Int) -> Step {
   (space, page) = (u32(rng.below(2)), u64(rng.below(99)))
   cores = List<Core>.filled_by(core_count, core => core).filter(_ => rng.chance(0.5))
   targets = [Targets.others, :all, :users(space), Targets.of(cores), :core(1)][rng.below(5)]
-  flush = [Flush.space(space), :pages(Pages { space, start: page, end: page + 1 })][rng.below(2)]
+  flush = [Flush.space(space), pages(page, page + 1, space)][rng.below(2)]
   :flush(targets, flush, :no_wait)
 }
 

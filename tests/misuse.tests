@@ -1,8 +1,9 @@
 // Tries each of the layer's methods on a core in each state, and sees which of them panic.
-import crosscall { Call, Core, Flush, Layer, Pages, Space, Targets }
+import crosscall { Call, Core, Layer, Space, Targets }
 import random
 import sim
 import tasks
+import ./helpers { pages }
 
 type Method = call | flush | switch | stop | release | try_sleep | take_interrupt | poll | finish
 
@@ -202,7 +203,7 @@ test "only a layer lists a space's users, wherever the search begins" {
 test "a flush to a space's users has to be of that space, even if it has none" {
   layer = Layer.new(2, 1)
   for space in [Space(1), 2] {
-    for flush in [Flush.pages(Pages { space, start: 0, end: 8 }), :space(space)] {
+    for flush in [pages(0, 8, space), :space(space)] {
       expect panics(layer, (edit scratch) => scratch.flush(0, :users(1), flush)) == (space != 1)
     }
   }

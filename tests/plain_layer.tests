@@ -1,7 +1,8 @@
 // A slow, plain version of the layer. Each core has one list that can grow, no flush is merged
 // until it's handed over, and who waits for whom is found by searching.
-import crosscall { Call, Core, Counts, Flush, Layer, Mode, Pages, Space, Targets }
+import crosscall { Call, Core, Counts, Flush, Layer, Mode, Space, Targets }
 import random
+import ./helpers { pages }
 
 // A flush is of all of a space, or else of its first page.
 data PlainFlush { space: Space, is_whole: Bool }
@@ -271,7 +272,7 @@ fn send_to_both(
     plain.switch(sender, to, turn)
   } else if choice < 3 {
     is_whole = rng.chance(0.5)
-    flush: Flush = if is_whole { :space(space) } else { :pages(Pages { space, start: 0, end: 1 }) }
+    flush: Flush = if is_whole { :space(space) } else { pages(0, 1, space) }
     layer.flush(sender, targets, flush, mode)
     plain.send(cores, Request { sender, kind: :flush(PlainFlush { space, is_whole }), mode })
     if targets is :users(_) { plain.miss_flush(sender, space) }

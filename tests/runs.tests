@@ -1,8 +1,8 @@
 // Runs whose times were worked out by hand.
 import crosscall {
-  BadScript, Costs, Counts, Flush, Mode, Options, Pages, Phase, Report, Script, Step, StepId,
-  Timing,
+  BadScript, Costs, Counts, Flush, Mode, Options, Phase, Report, Script, Step, StepId,
 }
+import ./helpers { pages, timing }
 
 const costs = Costs {
   send: 1,
@@ -15,11 +15,6 @@ const costs = Costs {
 }
 
 fn run(scripts: [Script]) -> Report { crosscall.run(scripts, Options { costs, queue_size: 2 }) }
-fn pages(start: u64, end: u64) -> Flush { :pages(Pages { space: 1, start, end }) }
-
-fn timing(started: Int, resumed: Int?, completed: Int?) -> Timing {
-  Timing { started, resumed, completed }
-}
 
 test "a call interrupts a task, which then finishes its work" {
   report = run([[:call(:others, 100, :wait)], [:work(50)], []])

@@ -1,9 +1,8 @@
 // Flushes to cores that are slow to get to them, at the default costs.
-import crosscall { Counts, Options, Pages, Script, Step, Targets, run }
+import crosscall { Counts, Options, Script, Step, Targets, run }
+import ./helpers { pages }
 
-fn flush_to(targets: Targets) -> Step {
-  :flush(targets, :pages(Pages { space: 1, start: 0, end: 8 }), :wait)
-}
+fn flush_to(targets: Targets) -> Step { :flush(targets, pages(0, 8), :wait) }
 
 test "flushes that merge each complete when their own last sleeper has caught up" {
   scripts: List<Script> = [

@@ -1,13 +1,13 @@
 // A sender that takes a long time over its interrupts, on 1,024 cores at the default costs. These
 // are the two answers that README.md warns of.
-import crosscall { Options, Pages, Script, Step, run }
+import crosscall { Options, Script, run }
+import ./helpers { unmap }
 
 // When core 1's unmap begins and resumes, while core 0 runs this script from outside its space.
 fn unmap_times(outsider: Script) -> (Int, Int?) {
   var scripts = List<Script>.filled(1024, [])
-  unmap = Step.flush(:users(1), :pages(Pages { space: 1, start: 0, end: 8 }), :wait)
   scripts[0] = outsider
-  scripts[1] = [:switch(1), :work(5000), unmap]
+  scripts[1] = [:switch(1), :work(5000), unmap()]
   scripts[1023] = [:switch(1)]
   report = run(scripts)
   expect report.unanswered == []

@@ -1,17 +1,7 @@
 // Runs that use address spaces, at the default costs. Their times were worked out by hand.
-import crosscall {
-  BadScript, Counts, Flush, Mode, Options, Pages, Report, Script, Space, Step, Timing, run,
-}
+import crosscall { BadScript, Counts, Flush, Mode, Options, Script, Space, Step, run }
+import ./helpers { ends, pages, timing, unmap }
 
-const unmap = Step.flush(:users(1), pages(1), :wait)
-
-fn pages(space: Space) -> Flush { :pages(Pages { space, start: 0, end: 8 }) }
-
-fn timing(started: Int, resumed: Int?, completed: Int?) -> Timing {
-  Timing { started, resumed, completed }
-}
-
-fn ends(report: Report, core: Int) -> List<Int?> { report.timings[core].map(step => step.resumed) }
 fn switches(spaces: [Space?]) -> Script { spaces.map(space => Step.switch(space)) }
 
 test "a full core flushes the space that it left longest ago" {
@@ -34,15 +24,15 @@ test "a switch serves the core's queue, even to the space that it's in" {
 // How long a core that keeps two spaces takes to switch to a third, after these flushes of its own.
 fn time_to_make_room(flushes: List<Flush>) -> Int? {
   script = switches([1, 2]) + flushes.map(flush => Step.flush(:all, flush, :wait)) + switches([3])
-  timing = try run([script], Options { kept_spaces: 2 }).timings[0].last()
-  timing.resumed.map(time => time - timing.started)
+  last = try run([script], Options { kept_spaces: 2 }).timings[0].last()
+  last.resumed.map(time => time - last.started)
 }
 
 test time_to_make_room {
   [:space(1)]   => 0
   [:everything] => 0
   [:space(2)]   => 600
-  [pages(1)]    => 600
+  [pages(0, 8)] => 600
 }
 
 test "a deadline that falls during a switch's flush names its core" {
@@ -53,7 +43,7 @@ test "a deadline that falls during a switch's flush names its core" {
 
 test "an unmap interrupts only the space's users, and an absent core flushes when it's back" {
   report = run([
-    [:switch(1), :work(1000), unmap],
+    [:switch(1), :work(1000), unmap()],
     [:switch(1), :work(5000)],
     [:switch(1), :switch(2), :work(5000), :switch(1)],
     [:switch(2), :work(5000)],
@@ -68,7 +58,7 @@ test "an unmap interrupts only the space's users, and an absent core flushes whe
 
 test "absent cores hold up no unmap, even if hung, and make up for them all at once" {
   report = run([
-    [:work(1000), unmap, unmap, unmap],
+    [:work(1000), unmap(), unmap(), unmap()],
     [:switch(1), :switch(none), :work(5000), :switch(1), :switch(none), :switch(1)],
     [:switch(1), :switch(2), :hang],
   ])
@@ -80,7 +70,7 @@ test "absent cores hold up no unmap, even if hung, and make up for them all at o
 
 test "a core that's in the middle of catching up flushes again for a new unmap" {
   report = run([
-    [:work(1000), unmap, :work(300), unmap],
+    [:work(1000), unmap(), :work(300), unmap()],
     [:switch(1), :switch(2), :work(1100), :switch(1)],
   ])
 
@@ -92,7 +82,7 @@ test "a core that's in the middle of catching up flushes again for a new unmap" 
 
 test "a flush of everything ends an absence, along with what it missed" {
   report = run([
-    [:work(1000), unmap, :flush(:core(1), :everything, :wait), unmap],
+    [:work(1000), unmap(), :flush(:core(1), :everything, :wait), unmap()],
     [:switch(1), :switch(2), :work(5000), :switch(1)],
   ])
 
@@ -103,7 +93,7 @@ test "a flush of everything ends an absence, along with what it missed" {
 
 test "a core that sleeps or stands still in a space is one of its users" {
   report = run([
-    [:work(1000), :stop, :switch(1), unmap, :release],
+    [:work(1000), :stop, :switch(1), unmap(), :release],
     [:switch(1), :work(5000)],
     [:switch(1), :sleep(10_000)],
   ])
@@ -131,7 +121,7 @@ test "a call follows a user that switches away, and passes an absent core by" {
 }
 
 test "a flush to a space's users has to be of that space" {
-  flush = each(pages(2), :space(2), :everything)
+  flush = each(pages(0, 8, space: 2), :space(2), :everything)
   expect run([[], [:work(1), :work(1), :flush(:users(1), flush, :wait)]]) fails :wrong_space(1, 2)
   expect run([[:switch(1), :flush(:users(1), :space(1), :wait)]]).ended == 600
 }
@@ -139,24 +129,23 @@ test "a flush to a space's users has to be of that space" {
 expect "{BadScript.wrong_space(1, 4)}" == "core 1, step 4: this flush isn't of its users' space"
 
 test "an absent sender misses its own flush, but saves no interrupt" {
-  flush = Step.flush(:users(1), each(pages(1), :space(1)), each(Mode.all))
+  flush = Step.flush(:users(1), each(pages(0, 8), :space(1)), each(Mode.all))
   report = run([[:switch(1), :switch(2), flush, :switch(1)]])
   expect ends(report, 0) == [0, 0, 0, 600] and report.counts == Counts {}
 }
 
 test "a flush that's widened ends an absence too" {
-  scattered =
-    List.filled_by(9, i => Flush.pages(Pages { space: 1, start: u64(2 * i), end: u64(2 * i + 1) }))
+  scattered = List.filled_by(9, i => pages(u64(2 * i), u64(2 * i + 1)))
   count = each(8, 9)
   sends = scattered[..count].map(flush => Step.flush(:core(0), flush, :no_wait))
-  report = run([[:switch(1), :switch(2), :sleep(1000)], sends + [:work(9000), unmap]])
+  report = run([[:switch(1), :switch(2), :sleep(1000)], sends + [:work(9000), unmap()]])
   expect report.counts.saved_as_absent == Int(count == 8)
 }
 
 test "the highest space is told apart from one that has the same low bits" {
   (high, low) = (u32.max_value(), Space(65_535))
   report = run([
-    [:work(1000), :flush(:users(high), pages(high), :wait)],
+    [:work(1000), unmap(high)],
     [:switch(high), :work(5000)],
     [:switch(low), :work(5000)],
     [:switch(high), :switch(low), :work(5000), :switch(high)],
@@ -170,7 +159,7 @@ test "the highest space is told apart from one that has the same low bits" {
 
 test "an unmap completes with the users that it was sent to, however cores switch afterward" {
   report = run([
-    [:work(1000), :flush(:users(1), pages(1), :no_wait)],
+    [:work(1000), unmap(mode: :no_wait)],
     [:switch(1), :work_masked(3000), :switch(2), :switch(3), :work(100)],
     [:switch(1), :sleep(10_000), :switch(2)],
     [:work(1500), :switch(1), :sleep(50_000)],
@@ -184,7 +173,7 @@ test "an unmap completes with the users that it was sent to, however cores switc
 
 test "the README's unmap, with a thread that has moved" {
   report = run([
-    [:switch(1), :work(1000), unmap],
+    [:switch(1), :work(1000), unmap()],
     [:switch(1), :work(500), :switch(2), :work(4500), :switch(1)],
     [:work(500), :switch(1), :work(5000)],
     [:switch(2), :work(5000)],
