@@ -1,3 +1,4 @@
+// Has the referee watch the layer in every order of a few requests, and on long random runs.
 import crosscall { Core, Mode, Space }
 import random
 import ./referee { Move, Referee, Request }

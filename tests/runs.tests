@@ -1,8 +1,10 @@
-// Runs whose times were worked out by hand.
+// Runs whose times were worked out by hand. `run` has the small costs below, and `crosscall.run`
+// has the default ones. Address spaces are in spaces.tests, and deferrable calls in
+// deferrable.tests.
 import crosscall {
-  BadScript, Costs, Counts, Flush, Mode, Options, Phase, Report, Script, Step, StepId,
+  BadScript, Costs, Counts, Flush, Mode, Options, Phase, Report, Script, Step, StepId, Targets,
 }
-import ./helpers { pages, timing }
+import ./helpers { pages, timing, unmap }
 
 const costs = Costs {
   send: 1,
@@ -15,6 +17,8 @@ const costs = Costs {
 }
 
 fn run(scripts: [Script]) -> Report { crosscall.run(scripts, Options { costs, queue_size: 2 }) }
+
+// Calls and their interrupts.
 
 test "a call interrupts a task, which then finishes its work" {
   report = run([[:call(:others, 100, :wait)], [:work(50)], []])
@@ -73,6 +77,12 @@ test resumed_despite_late_interrupt {
   100 => 102
 }
 
+test "a request to nobody is complete at once" {
+  expect run([[:call(:others, 100, :wait)]]).timings == [[timing(0, 0, 0)]]
+}
+
+// Flushes.
+
 test "flushes pile up and merge while their target has interrupts off" {
   report = run([
     [:work_masked(1000)],
@@ -103,34 +113,7 @@ test time_to_flush {
   List.filled_by(9, i => Flush.space(u32(i))) => 20
 }
 
-test "the README's run, at the default costs" {
-  report = crosscall.run([
-    [:sleep(10_000)],
-    [:flush(:others, pages(0, 8), :wait)],
-    [:work(5000), :call(:core(3), 200, :wait)],
-    [:work(3000), :hang],
-  ])
-
-  expect report.timings[1] == [timing(0, 1200, 12_150)] and report.timeline == []
-  expect report.counts.interrupts_saved() == 1 and report.unanswered == [3]
-  expect crosscall.run([[:flush(:all, :everything, :wait)]]).ended == 600
-}
-
-test "a request to nobody is complete at once" {
-  expect run([[:call(:others, 100, :wait)]]).timings == [[timing(0, 0, 0)]]
-}
-
-test "a task that outlasts the clock never ends" {
-  report = run([[:work(5), :work(Int.max_value())], [:call(:others, 100, :wait)]])
-  expect report.timings == [[timing(0, 5, 5), timing(5, none, none)], [timing(0, 116, 114)]]
-}
-
-test "scripts have to fit the machine" {
-  expect run([]) fails :core_count(0)
-  expect run(List.filled(65_537, [])) fails :core_count(65_537)
-  expect run([[], [:work(1), :call(:core(2), 1, :wait)]]) fails :unknown_target(1, 1)
-  expect run([[:flush(:core(1), :everything, :wait)]]) fails :unknown_target(0, 0)
-}
+// Sleepers.
 
 test "a flush's sender resumes at once, though a sleeper completes it much later" {
   report = run([
@@ -140,6 +123,32 @@ test "a flush's sender resumes at once, though a sleeper completes it much later
   expect report.timings[1] == [timing(0, 0, 1045), timing(0, 0, 1045)]
   expect report.timings[0] == [timing(0, 1045, 1045)]
   expect report.counts == Counts { saved_as_deferred: 2, flushes_merged: 1 }
+}
+
+fn flush_to(targets: Targets) -> Step { :flush(targets, pages(0, 8), :wait) }
+
+test "flushes that merge each complete when their own last sleeper has caught up" {
+  scripts: List<Script> = [
+    [
+      :work(1000),
+      flush_to(:others),
+      flush_to(:core(1)),
+      flush_to(:users(1)),
+      :work(11_100),
+      flush_to(Targets.of([1, 2])),
+    ],
+    [:sleep(10_000), :sleep(10_000)],
+    [:switch(1), :sleep(15_000)],
+    [:sleep(50_000)],
+  ]
+
+  (deadline, first_completed) = each((none, some(52_150)), (some(20_000), none))
+  report = crosscall.run(scripts, Options { deadline })
+  flushes = [1, 2, 3, 5].map(index => report.timings[0][index])
+  expect flushes.map(flush => flush.resumed) == [1000, 1000, 1000, 12_350]
+  expect flushes.map(flush => flush.completed) == [first_completed, 12_150, 17_150, 17_150]
+  expect report.counts == Counts { saved_as_deferred: 6, saved_as_polling: 1, flushes_merged: 3 }
+  expect report.unanswered == []
 }
 
 test "a sleep that follows many tasks is timed from its own start" {
@@ -170,19 +179,14 @@ test "a core serves a request before it sleeps, and is still woken by that reque
   ]
 }
 
+// Stops.
+
 test "a timeline tells waiting from standing still, and a hang from a task" {
   scripts: List<Script> = [[:work_masked(50)], [:stop, :work(100), :release, :hang]]
   expect phases_of(0, scripts)
     == [(:working_masked, 50), (:overhead, 53), (:still, 155), (:overhead, 157)]
   expect phases_of(1, scripts)
     == [(:overhead, 1), (:waiting, 53), (:overhead, 55), (:working, 155), (:hung, 157)]
-}
-
-test "a run that's cut short ends with the last thing that happened by its deadline" {
-  scripts: List<Script> = [[:call(:core(1), 100, :wait)], [], [:work(30), :work(999)]]
-  call = Phase.calling(StepId { core: 0, index: 0 })
-  expect phases_of(1, scripts, 50) == [(:idle, 11), (:overhead, 14), (call, 30)]
-  expect crosscall.run(scripts, Options { costs, deadline: 50 }).ended == 30
 }
 
 test "a stop holds up a task and a waking sleeper until its release" {
@@ -204,12 +208,7 @@ test "a lower core takes all of a tick's steps before a higher one, even in the 
   expect report.timings[1][1] == timing(106, 206, 206)
 }
 
-test "a script can't leave the machine stopped" {
-  expect run([[:work(1), :stop]]) fails :unpaired_stop(0, 1)
-  expect run([[:stop, :release, :release]]) fails :unpaired_stop(0, 2)
-  step = each(Step.stop, :sleep(1), :call(:all, 1, :no_wait))
-  expect run([[:stop, step, :release]]) fails :not_during_stop(0, 1)
-}
+// Hung cores and deadlines.
 
 test "a hung core is named, and its caller keeps waiting and serving" {
   request = each(Step.call(:others, 1, :wait), :flush(:others, :everything, :wait))
@@ -231,6 +230,13 @@ test "a stop that a hung core never joins doesn't come into force" {
 test "a core that hangs during its own stop is named, and not those that it holds" {
   report = run([[], [:stop, :flush(:others, :everything, :wait), :hang, :release]])
   expect report.unanswered == [1]
+}
+
+test "a run that's cut short ends with the last thing that happened by its deadline" {
+  scripts: List<Script> = [[:call(:core(1), 100, :wait)], [], [:work(30), :work(999)]]
+  call = Phase.calling(StepId { core: 0, index: 0 })
+  expect phases_of(1, scripts, 50) == [(:idle, 11), (:overhead, 14), (call, 30)]
+  expect crosscall.run(scripts, Options { costs, deadline: 50 }).ended == 30
 }
 
 test "a deadline names a slow core, but not one that was left asleep" {
@@ -280,6 +286,13 @@ test "a deadline names a sleeper that's waking for a call, though a hung stop wi
   expect crosscall.run(scripts, Options { deadline: 3000 }).unanswered == [0, 1]
 }
 
+// The end of the clock.
+
+test "a task that outlasts the clock never ends" {
+  report = run([[:work(5), :work(Int.max_value())], [:call(:others, 100, :wait)]])
+  expect report.timings == [[timing(0, 5, 5), timing(5, none, none)], [timing(0, 116, 114)]]
+}
+
 test "a call that outlasts the clock is never answered" {
   report = run([[:call(:others, Int.max_value(), :wait)], []])
   expect report.unanswered == [1] and report.timings[0] == [timing(0, none, none)]
@@ -295,6 +308,8 @@ test "costs that add up to more than the clock holds leave a request unanswered"
   expect crosscall.run([[:call(:others, 1, :wait)], [], []], slow_sends).unanswered == [2]
 }
 
+// Large machines. The last two tests are of the slow sender that README.md warns of.
+
 test "200 cores that all ask each other at once get through" {
   script: Script = [:call(:all, 1, :no_wait), :flush(:all, pages(0, 1), :wait), :stop, :release]
   report = run(List.filled(200, script))
@@ -303,4 +318,59 @@ test "200 cores that all ask each other at once get through" {
   expect report.counts.interrupts_sent + report.counts.interrupts_saved() == 3 * 200 * 199
 }
 
+// When core 1's unmap begins and resumes, while core 0 runs this script from outside its space.
+fn unmap_times(outsider: Script) -> (Int, Int?) {
+  var scripts = List<Script>.filled(1024, [])
+  scripts[0] = outsider
+  scripts[1] = [:switch(1), :work(5000), unmap()]
+  scripts[1023] = [:switch(1)]
+  report = crosscall.run(scripts)
+  expect report.unanswered == []
+  (report.timings[1][2].started, report.timings[1][2].resumed)
+}
+
+test unmap_times {
+  []                                         => (5000, 6100)
+  [:work(1000), :call(:others, 0, :no_wait)] => (5300, 104_300)
+}
+
+test "a run that's cut short counts the interrupts that hadn't left, and names their cores" {
+  var scripts = List<Script>.filled(1024, [])
+  scripts[0] = [:work(1000), :call(:others, 200, :wait)]
+  report = crosscall.run(scripts, Options { deadline: 3000 })
+  expect report.timings[0][1].resumed is none and report.counts.interrupts_sent == 1023
+  expect report.unanswered == List.filled_by(1013, i => 11 + i)
+}
+
+// Scripts that are refused.
+
+test "scripts have to fit the machine" {
+  expect run([]) fails :core_count(0)
+  expect run(List.filled(65_537, [])) fails :core_count(65_537)
+  expect run([[], [:work(1), :call(:core(2), 1, :wait)]]) fails :unknown_target(1, 1)
+  expect run([[:flush(:core(1), :everything, :wait)]]) fails :unknown_target(0, 0)
+}
+
+test "a script can't leave the machine stopped" {
+  expect run([[:work(1), :stop]]) fails :unpaired_stop(0, 1)
+  expect run([[:stop, :release, :release]]) fails :unpaired_stop(0, 2)
+  step = each(Step.stop, :sleep(1), :call(:all, 1, :no_wait))
+  expect run([[:stop, step, :release]]) fails :not_during_stop(0, 1)
+}
+
 expect "{BadScript.unknown_target(1, 4)}" == "core 1, step 4: the machine has no such target"
+
+// The example in README.md.
+
+test "the README's run, at the default costs" {
+  report = crosscall.run([
+    [:sleep(10_000)],
+    [:flush(:others, pages(0, 8), :wait)],
+    [:work(5000), :call(:core(3), 200, :wait)],
+    [:work(3000), :hang],
+  ])
+
+  expect report.timings[1] == [timing(0, 1200, 12_150)] and report.timeline == []
+  expect report.counts.interrupts_saved() == 1 and report.unanswered == [3]
+  expect crosscall.run([[:flush(:all, :everything, :wait)]]).ended == 600
+}

@@ -1,3 +1,4 @@
+// Checks that keeping many spaces doesn't slow a flush. test/flush_speed.sh times a real build too.
 // A test's processor time is counted in calls and passes of loops, so it's the same on any machine.
 import crosscall { Core, Layer, Mode, Space, Targets }
 import random { Rng }

@@ -1,4 +1,5 @@
 // Sends 100,000 flushes to cores that keep thousands of spaces, and checks the report and the time.
+// test/flush_speed.sh builds and runs it.
 import crosscall { Counts, Options, Pages, Script, Step, Targets }
 import unix { Process }
 
