@@ -1,84 +1,36 @@
 // Runs random scripts at random costs, and checks the report against the timeline and the rules.
-import crosscall {
-  Core, Costs, Mode, Options, Pages, Report, Script, Space, Span, Step, StepId, Targets, Timing,
-}
-import random { Rng }
+// Each test begins with the mix of steps that it's tried on.
+import crosscall { Core, Mode, Options, Report, Script, Space, Span, Step, StepId, Targets, Timing }
+import random
+import ./random_runs { Mix, random_run }
 
-// Small numbers make for many ties, and for steps that take no time.
-fn random_input(seed: u32, hang_chance: F64) -> (List<Script>, Options) {
-  var rng = random.new(seed), scripts = List<Script>()
-  core_count = 1 + rng.below(6)
-  for _ in 0..core_count {
-    var script = Script()
-    for _ in 0..rng.below(12) { script.append(random_steps(edit rng, core_count)) }
-    if rng.chance(hang_chance) { script.insert(rng.below(script.size + 1), :hang) }
-    scripts.push(script)
-  }
-
-  costs = Costs {
-    send: rng.below(3),
-    delivery: rng.below(20),
-    entry: rng.below(3),
-    wake: rng.below(9),
-    notice: rng.below(3),
-    flush_pages: rng.below(3),
-  }
-
-  (scripts, Options { costs, queue_size: 1 + rng.below(3), keeps_timeline: true })
+// Returns a call's or a flush's targets, with a space's users as a list. This is none for any other
+// step, or if the timings can't tell who the users were.
+fn targets_of(scripts: [Script], report: Report, id: StepId) -> Targets? {
+  :call(targets, _, _) | :deferrable_call(targets, _, _) | :flush(targets, _, _) =
+    scripts[id.core][id.index] else return none
+  :users(space) = targets else return targets
+  Targets.of(try users_of(scripts, report, id, space))
 }
 
-// Makes most of the calls deferrable, and adds sleeps so that many of them find a sleeper.
-fn with_deferrable_calls(plain_scripts: [Script], seed: u32) -> List<Script> {
-  var rng = random.new(seed ^ 1), scripts = List<Script>()
-  for plain in plain_scripts {
-    var script = Script()
-    for step in plain {
-      if step is :call(targets, ticks, mode) and rng.chance(0.8) {
-        if rng.chance(0.3) { script.push(:sleep(rng.below(200))) }
-        script.push(:deferrable_call(targets, ticks, mode))
-      } else {
-        script.push(step)
-      }
+// Works out from the timings which cores were in the space when this step began. This is none if
+// another core entered or left it in that very tick, since the timings can't say which came first.
+fn users_of(scripts: [Script], report: Report, id: StepId, space: Space) -> List<Core>? {
+  sent = report.timings[id.core][id.index].started
+  var users = List<Core>()
+  for core, timings in report.timings {
+    var is_in = false
+    for index, timing in timings {
+      if timing.started > sent or (core == id.core and index == id.index) { break }
+      :switch(to) = scripts[core][index] else continue
+      if core != id.core and timing.started == sent and is_in != (to == space) { return none }
+      is_in = to == space
     }
 
-    scripts.push(script)
+    if is_in { users.push(core) }
   }
 
-  scripts
-}
-
-// The test goes on both with the scripts as they are, and with deferrable calls in them.
-fn each_version(scripts: [Script], seed: u32) -> List<Script> {
-  if each(false, true) { with_deferrable_calls(scripts, seed) } else { scripts }
-}
-
-fn each_random_run(seed: u32, hang_chance: F64) -> (List<Script>, Options, Report) {
-  (plain_scripts, options) = random_input(seed, hang_chance)
-  scripts = each_version(plain_scripts, seed)
-  report = crosscall.run(scripts, options)
-  (scripts, options, report)
-}
-
-fn random_steps(edit rng: Rng, core_count: Int) -> List<Step> {
-  pair = Targets.of([rng.below(core_count), rng.below(core_count)])
-  targets = [pair, :core(rng.below(core_count)), :others, :all][rng.below(4)]
-  mode = Mode.all[rng.below(2)]
-  flush = Step.flush(targets, :pages(Pages { space: u32(rng.below(12)), start: 0, end: 1 }), mode)
-  match rng.below(9) {
-    0 => [:work(rng.below(30))]
-    1 => [:work_masked(rng.below(30))]
-    2 => [:sleep(rng.below(90))]
-    3 => [:stop, :work(rng.below(30)), flush, :release]
-    4 | 5 => [flush]
-    else => [:call(targets, rng.below(5), mode)]
-  }
-}
-
-fn targets_of(step: Step) -> Targets? {
-  match step {
-    :call(targets, _, _) | :deferrable_call(targets, _, _) | :flush(targets, _, _) => targets
-    else => none
-  }
+  users
 }
 
 fn is_target(targets: Targets, sender: Core, core: Core) -> Bool {
@@ -87,7 +39,7 @@ fn is_target(targets: Targets, sender: Core, core: Core) -> Bool {
     :set(set) => set.has(core)
     :others => core != sender
     :all => true
-    :users(_) => panic("users_of has to name these first")
+    :users(_) => panic("targets_of has to name these first")
   }
 }
 
@@ -100,7 +52,8 @@ fn is_hung(scripts: [Script], report: Report, core: Core) -> Bool {
 }
 
 test "on a healthy machine every step completes, and all time is accounted for" (seed: u32) {
-  (scripts, _, report) = each_random_run(seed, 0.0)
+  mix = Mix { has_deferrable_calls: each(false, true), has_spaces: false, hang_chance: 0.0 }
+  (scripts, _, report) = random_run(seed, mix)
   expect report.unanswered == []
   var requests = 0
   for core, script in scripts {
@@ -134,18 +87,33 @@ test "on a healthy machine every step completes, and all time is accounted for" 
 }
 
 test "each request's times agree with what its targets did" (seed: u32) {
-  (scripts, _, report) = each_random_run(seed, each(0.0, 0.2))
+  mix = Mix {
+    has_deferrable_calls: each(false, true),
+    has_spaces: each(false, true),
+    hang_chance: each(0.0, 0.2),
+  }
+
+  (scripts, _, report) = random_run(seed, mix)
   for core, timings in report.timings {
-    for index in 0..timings.size {
+    for index, timing in timings {
       id = StepId { core, index }
-      match scripts[core][index] {
-        :call(targets, ticks, mode) => check_call(report, id, targets, ticks, mode)
-        :deferrable_call(targets, ticks, mode) => {
-          check_deferrable_call(report, id, targets, ticks, mode)
-        }
-        :flush(targets, _, mode) => check_flush(report, id, targets, mode)
-        :stop => check_stop(report, id, scripts[core])
-        else => {}
+      step = scripts[core][index]
+      if step is :stop { check_stop(report, id, scripts[core]) }
+      targets = targets_of(scripts, report, id) else continue
+      if every other in 0..scripts.size { not is_target(targets, core, other) } {
+        expect timing.completed == timing.resumed
+        expect not report.timeline.any(span => span.phase == :calling(id))
+
+        // Only another core can give the sender something to serve first.
+        expect scripts.size > 1 or timing.resumed == timing.started
+        continue
+      }
+
+      match step {
+        :call(_, ticks, mode) => check_call(report, id, targets, ticks, mode)
+        :deferrable_call(_, ticks, mode) => check_deferrable_call(report, id, targets, ticks, mode)
+        :flush(_, _, mode) => check_flush(report, id, targets, mode)
+        else => panic("no other step has targets")
       }
     }
   }
@@ -199,16 +167,6 @@ fn check_deferrable_call(report: Report, id: StepId, targets: Targets, ticks: In
   }
 }
 
-test "where no core sleeps, a deferrable call is an ordinary one" (seed: u32) {
-  (scripts, options) = random_input_with_spaces(seed, each(0.0, 0.2))
-  expect crosscall.run(without_sleeps(with_deferrable_calls(scripts, seed)), options)
-    == crosscall.run(without_sleeps(scripts), options)
-}
-
-fn without_sleeps(scripts: [Script]) -> List<Script> {
-  scripts.map(script => script.filter(step => step is not :sleep(_)))
-}
-
 fn check_flush(report: Report, id: StepId, targets: Targets, mode: Mode) {
   timing = report.timings[id.core][id.index]
   var latest_end = timing.started
@@ -247,102 +205,35 @@ fn check_stop(report: Report, id: StepId, script: Script) {
   }
 }
 
-// Moves the cores among three spaces, and sends about half of the requests to a space's users.
-fn random_input_with_spaces(seed: u32, hang_chance: F64) -> (List<Script>, Options) {
-  (plain_scripts, options) = random_input(seed, hang_chance)
-  var rng = random.new(~seed), scripts = List<Script>()
-  for plain in plain_scripts {
-    var script = Script()
-    for step in plain {
-      if rng.chance(0.4) {
-        script.push(:switch(rng.choice([some(Space(0)), 1, 2, none]) else none))
-      }
-
-      space = u32(rng.below(3))
-      pages = Pages { space, start: 0, end: 1 }
-      script.push(match (step, rng.chance(0.5)) {
-        (:call(_, ticks, mode), true) => :call(:users(space), ticks, mode)
-        (:flush(_, _, mode), true) => :flush(:users(space), :pages(pages), mode)
-        else => step
-      })
-    }
-
-    scripts.push(script)
-  }
-
-  (scripts, Options { ..options, kept_spaces: 1 + rng.below(3) })
+test "where no core sleeps, a deferrable call is an ordinary one" (seed: u32) {
+  mix = Mix { has_deferrable_calls: true, has_spaces: true, hang_chance: each(0.0, 0.2) }
+  (scripts, options, _) = random_run(seed, mix)
+  awake = scripts.map(script => script.filter(step => step is not :sleep(_)))
+  ordinary = awake.map(script => script.map(as_ordinary))
+  expect crosscall.run(awake, options) == crosscall.run(ordinary, options)
 }
 
-// Works out from the timings which cores were in the space when this step began. This is none if
-// another core entered or left it in that very tick, since the timings can't say which came first.
-fn users_of(scripts: [Script], report: Report, id: StepId, space: Space) -> List<Core>? {
-  sent = report.timings[id.core][id.index].started
-  var users = List<Core>()
-  for core, timings in report.timings {
-    var is_in = false
-    for index, timing in timings {
-      if timing.started > sent or (core == id.core and index == id.index) { break }
-      :switch(to) = scripts[core][index] else continue
-      if core != id.core and timing.started == sent and is_in != (to == space) { return none }
-      is_in = to == space
-    }
-
-    if is_in { users.push(core) }
-  }
-
-  users
+fn as_ordinary(step: Step) -> Step {
+  if step is :deferrable_call(targets, ticks, mode) { :call(targets, ticks, mode) } else { step }
 }
 
-test "a request to a space's users has the times of one to the cores that were in it" (seed: u32) {
-  (plain_scripts, options) = random_input_with_spaces(seed, each(0.0, 0.2))
-  scripts = each_version(plain_scripts, seed)
-  report = crosscall.run(scripts, options)
-  for core, timings in report.timings {
-    for index, timing in timings {
-      id = StepId { core, index }
-      step = scripts[core][index]
-      if step is :stop { check_stop(report, id, scripts[core]) }
-      some(:users(space)) = targets_of(step) else continue
-      users = users_of(scripts, report, id, space) else continue
-      if users.is_empty() {
-        expect timing.completed == timing.resumed
-        expect not report.timeline.any(span => span.phase == :calling(id))
-      } else if step is :call(_, ticks, mode) {
-        check_call(report, id, Targets.of(users), ticks, mode)
-      } else if step is :deferrable_call(_, ticks, mode) {
-        check_deferrable_call(report, id, Targets.of(users), ticks, mode)
-      } else if step is :flush(_, _, mode) {
-        check_flush(report, id, Targets.of(users), mode)
-      }
-    }
+test "a step that never ends has a hung core to blame, and no other is named" (seed: u32) {
+  mix = Mix {
+    has_deferrable_calls: each(false, true),
+    has_spaces: each(false, true),
+    hang_chance: each(0.0, 0.2, 0.3),
   }
-}
 
-test "with spaces too, only a hung core keeps a step from completing, or is named" (seed: u32) {
-  (plain_scripts, options) = random_input_with_spaces(seed, each(0.0, 0.2))
-  scripts = each_version(plain_scripts, seed)
-  report = crosscall.run(scripts, options)
+  (scripts, _, report) = random_run(seed, mix)
   expect report.unanswered.all(core => is_hung(scripts, report, core))
   for core, timings in report.timings {
     for index, timing in timings {
+      step = scripts[core][index]
       is_over = timing.resumed is not none and timing.completed is not none
-      expect is_over or scripts[core][index] is :hang or not report.unanswered.is_empty()
-    }
-  }
-
-  check_delayed_run(scripts, options, 7, report)
-}
-
-test "a step that never completes has a hung core to blame, and no other is named" (seed: u32) {
-  (scripts, _, report) = each_random_run(seed, 0.3)
-  expect report.unanswered.all(core => is_hung(scripts, report, core))
-  for core, timings in report.timings {
-    for index, timing in timings {
-      step = scripts[core][index]
-      expect timing.completed is not none or step is :hang or not report.unanswered.is_empty()
+      expect is_over or step is :hang or not report.unanswered.is_empty()
       for other in 0..scripts.size {
         if not is_hung(scripts, report, other) { continue }
-        was_asked = match targets_of(step) {
+        was_asked = match targets_of(scripts, report, StepId { core, index }) {
           some(targets) => is_target(targets, core, other)
           else => step is :stop and timing.resumed is not none
         }
@@ -358,7 +249,8 @@ test "a step that never completes has a hung core to blame, and no other is name
 }
 
 test "a hung core is named just if it owes an answer" (seed: u32) {
-  (scripts, options, report) = each_random_run(seed, 0.3)
+  mix = Mix { has_deferrable_calls: each(false, true), has_spaces: false, hang_chance: 0.3 }
+  (scripts, options, report) = random_run(seed, mix)
   for core in 0..scripts.size {
     if not is_hung(scripts, report, core) { continue }
     if owes_answer_at(scripts, options, report, core, report.ended) is some(owes) {
@@ -368,12 +260,19 @@ test "a hung core is named just if it owes an answer" (seed: u32) {
 }
 
 test "a run goes the same way whenever it starts" (seed: u32) {
-  (scripts, options) = random_input(seed, each(0.0, 0.2))
-  check_delayed_run(scripts, options, 7, crosscall.run(scripts, options))
+  mix = Mix {
+    has_deferrable_calls: each(false, true),
+    has_spaces: each(false, true),
+    hang_chance: each(0.0, 0.2),
+  }
+
+  (scripts, options, report) = random_run(seed, mix)
+  check_delayed_run(scripts, options, 7, report)
 }
 
 test "the end of the clock cuts a run short, just as a deadline does" (seed: u32, ticks_left: u8) {
-  (scripts, options) = random_input(seed, 0.1)
+  mix = Mix { has_deferrable_calls: false, has_spaces: false, hang_chance: 0.1 }
+  (scripts, options, _) = random_run(seed, mix)
   cut = crosscall.run(scripts, Options { ..options, deadline: Int(ticks_left) })
   check_delayed_run(scripts, options, Int.max_value() - 1 - ticks_left, cut)
 }
@@ -399,7 +298,8 @@ fn delayed(timing: Timing, delay: Int) -> Timing {
 }
 
 test "a deadline cuts a run short, and names the cores that then owe an answer" (seed: u32) {
-  (scripts, options, whole) = each_random_run(seed, 0.0)
+  mix = Mix { has_deferrable_calls: each(false, true), has_spaces: false, hang_chance: 0.0 }
+  (scripts, options, whole) = random_run(seed, mix)
   var rng = random.new(seed)
   for _ in 0..12 {
     // It falls on a tick when something happens, or just before one.
