@@ -1,4 +1,5 @@
 import random { Rng }
+import ../tests/helpers { is_target }
 
 // A core that keeps a list of all that it owes.
 data PlainCore {
@@ -20,16 +21,6 @@ fn random_targets(edit rng: Rng, core_count: CoreCount) -> Targets {
   }
 }
 
-fn PlainCore.is_target(self, core: Core, sender: Core, targets: Targets) -> Bool {
-  match targets {
-    :core(only) => core == only
-    :set(set) => set.has(core)
-    :others => core != sender
-    :all => true
-    :users(space) => @space == space
-  }
-}
-
 test "a flush completes just when the last core that had it on its list is done" (seed: u32) {
   var rng = random.new(seed)
   core_count = 1 + rng.below(6)
@@ -40,7 +31,7 @@ test "a flush completes just when the last core that had it on its list is done"
     if rng.chance(0.3) {
       step = StepId { core, index }
       for other, edit state in plain {
-        if state.is_target(other, core, targets) { state.queued.push(step) }
+        if is_target(targets, core, other, state.space) { state.queued.push(step) }
       }
 
       expect ledger.send_flush(step, targets) == plain.any(state => state.queued.has(step))

@@ -1,5 +1,5 @@
 // What several of the test files share.
-import crosscall { Flush, Mode, Pages, Report, Space, Step, Targets, Timing }
+import crosscall { Core, Flush, Mode, Pages, Report, Space, Step, Targets, Timing }
 
 pub fn pages(start: u64, end: u64, space: Space = 1) -> Flush {
   :pages(Pages { space, start, end })
@@ -20,4 +20,15 @@ pub fn timing(started: Int, resumed: Int?, completed: Int?) -> Timing {
 // When each of the core's steps let it go on.
 pub fn ends(report: Report, core: Int) -> List<Int?> {
   report.timings[core].map(step => step.resumed)
+}
+
+// Whether a request goes to a core that's in this space. It's apart from the code that it checks.
+pub fn is_target(targets: Targets, sender: Core, core: Core, present: Space?) -> Bool {
+  match targets {
+    :core(only) => core == only
+    :set(set) => set.has(core)
+    :others => core != sender
+    :all => true
+    :users(space) => present == space
+  }
 }

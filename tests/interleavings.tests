@@ -1,5 +1,5 @@
 // Has the referee watch the layer in every order of a few requests, and on long random runs.
-import crosscall { Core, Mode, Space }
+import crosscall { Core, Space, Targets }
 import random
 import ./referee { Move, Referee, Request }
 
@@ -28,26 +28,28 @@ fn explore(plans: [List<Request>], kept_spaces: Int = 1) {
 }
 
 fn requests_to(cores: [Core]) -> List<Request> {
+  targets = Targets.of(cores)
   [
-    :call(cores, :wait),
-    :call(cores, :no_wait),
-    :flush(cores, :wait),
-    :flush(cores, :no_wait),
+    :call(targets, :wait),
+    :call(targets, :no_wait),
+    :flush(targets, :wait),
+    :flush(targets, :no_wait),
     :stop,
     :sleep,
   ]
 }
 
 fn deferrable_calls_to(cores: [Core]) -> List<Request> {
-  [:deferrable_call(cores, :wait), :deferrable_call(cores, :no_wait)]
+  targets = Targets.of(cores)
+  [:deferrable_call(targets, :wait), :deferrable_call(targets, :no_wait)]
 }
 
 fn requests_about(space: Space) -> List<Request> {
   [
-    :call_users(space, :wait),
-    :call_users(space, :no_wait),
-    :flush_users(space, :wait),
-    :flush_users(space, :no_wait),
+    :call(:users(space), :wait),
+    :call(:users(space), :no_wait),
+    :flush(:users(space), :wait),
+    :flush(:users(space), :no_wait),
     :switch(space),
     :switch(none),
   ]
@@ -84,8 +86,8 @@ test "the rules hold in every interleaving of an unmap with a core that leaves a
     for away in [Request.switch(2), :switch(none), :sleep] {
       mover: List<Request> = [:switch(1), away, :switch(1)]
       for other in others {
-        explore([[other, :flush_users(1, :wait)], mover], kept_spaces)
-        explore([[:flush_users(1, :wait), other], mover], kept_spaces)
+        explore([[other, :flush(:users(1), :wait)], mover], kept_spaces)
+        explore([[:flush(:users(1), :wait), other], mover], kept_spaces)
       }
     }
   }
@@ -94,7 +96,7 @@ test "the rules hold in every interleaving of an unmap with a core that leaves a
 test "the rules hold in every interleaving of an unmap, a move and a third core's request" {
   set_time_limit(120s)
   for third in requests_to([0, 1]) + requests_about(1) {
-    explore([[:flush_users(1, :wait)], [:switch(1), :switch(2), :switch(1)], [third]], 2)
+    explore([[:flush(:users(1), :wait)], [:switch(1), :switch(2), :switch(1)], [third]], 2)
   }
 }
 
@@ -115,7 +117,7 @@ test "the rules hold in every interleaving of two deferrable calls and a third c
   set_time_limit(120s)
   for second in deferrable_calls_to([1, 2]) {
     for third in requests_to([2]) + deferrable_calls_to([0, 2]) {
-      explore([[:deferrable_call([2], :wait), second], [third], [:sleep]])
+      explore([[:deferrable_call(Targets.of([2]), :wait), second], [third], [:sleep]])
     }
   }
 }

@@ -2,13 +2,12 @@
 // what was asked and what each core was told, and nothing of queues or batches.
 import crosscall { Call, Core, Layer, Mode, Pages, Space, Targets }
 import ../protocol/layer { forget_history }
+import ./helpers { is_target }
 
 pub type Request =
-  | call(List<Core>, Mode)
-  | deferrable_call(List<Core>, Mode)
-  | flush(List<Core>, Mode)
-  | call_users(Space, Mode)
-  | flush_users(Space, Mode)
+  | call(Targets, Mode)
+  | deferrable_call(Targets, Mode)
+  | flush(Targets, Mode)
   | switch(Space?)
   | stop
   | sleep
@@ -61,8 +60,7 @@ pub fn Referee.forget_history(edit self) { forget_history(edit @layer) }
 pub fn Referee.sent_by(self, core: Core) -> Int { @cores[core].sent }
 
 pub fn Referee.may_send(self, core: Core, request: Request) -> Bool {
-  @cores[core].doing is :task
-    and (@holder != core or request is :flush(_, _) | :flush_users(_, _) | :switch(_))
+  @cores[core].doing is :task and (@holder != core or request is :flush(_, _) | :switch(_))
 }
 
 // The moves that a healthy machine makes sooner or later. The layer can't count on any other.
@@ -120,7 +118,9 @@ pub fn Referee.play(edit self, move: Move) {
 // If the move asks a space's users, returns how each core outside that space stands, but the
 // sender.
 fn Referee.outsiders(self, move: Move) -> List<(Doing, Bool, Bool)> {
-  :send(sender, :call_users(space, _) | :flush_users(space, _)) = move else return []
+  :send(sender, request) = move else return []
+  :call(:users(space), _) | :deferrable_call(:users(space), _) | :flush(:users(space), _) =
+    request else return []
   var outsiders = List<(Doing, Bool, Bool)>()
   for core, seen in @cores {
     if core == sender or seen.space == space { continue }
@@ -134,44 +134,17 @@ fn Referee.send(edit self, sender: Core, request: Request) {
   number = @cores[sender].sent
   @cores[sender].sent += 1
   @cores[sender].doing = :polling
-  call = Call { function: number, argument: sender }
   match request {
-    :call(cores, mode) => {
-      @layer.call(sender, Targets.of(cores), call, mode)
-      for core in cores {
-        @cores[core].debts.push(Debt { sender, number, is_call: true, mode })
-      }
+    :call(targets, mode) | :deferrable_call(targets, mode) => {
+      is_deferrable = request is :deferrable_call(_, _)
+      @layer.call(sender, targets, Call { function: number, argument: sender }, mode, is_deferrable)
+      @note_debts(targets, Debt { sender, number, is_call: true, mode }, is_deferrable)
     }
-    :deferrable_call(cores, mode) => {
-      @layer.call(sender, Targets.of(cores), call, mode, is_deferrable: true)
-      for core in cores {
-        may_be_deferred = @cores[core].doing is :asleep
-        @cores[core].debts.push(Debt { sender, number, is_call: true, mode, may_be_deferred })
-      }
-    }
-    :flush(cores, mode) => {
-      debt = Debt { sender, number, is_call: false, space: u32(sender), mode }
-      @layer.flush(sender, Targets.of(cores), :pages(debt.pages()), mode)
-      for core in cores { @cores[core].debts.push(debt) }
-    }
-    :call_users(space, mode) => {
-      @layer.call(sender, :users(space), call, mode)
-      for edit seen in @cores {
-        if seen.space == space {
-          seen.debts.push(Debt { sender, number, is_call: true, mode })
-        }
-      }
-    }
-    :flush_users(space, mode) => {
+    :flush(targets, mode) => {
+      space = if targets is :users(own) { own } else { u32(sender) }
       debt = Debt { sender, number, is_call: false, space, mode }
-      @layer.flush(sender, :users(space), :pages(debt.pages()), mode)
-      for edit seen in @cores {
-        if seen.space == space {
-          seen.debts.push(debt)
-        } else if seen.cached.has(space) {
-          seen.stale.push_unique(debt.pages())
-        }
-      }
+      @layer.flush(sender, targets, :pages(debt.pages()), mode)
+      @note_debts(targets, debt)
     }
     :switch(space) => {
       @layer.switch(sender, space)
@@ -183,6 +156,18 @@ fn Referee.send(edit self, sender: Core, request: Request) {
       @cores[sender].wants_stop = true
     }
     :sleep => if @layer.try_sleep(sender) { @cores[sender].doing = :asleep }
+  }
+}
+
+// Each target owes the request. Any other core that misses a flush to a space's users may be left
+// with stale pages.
+fn Referee.note_debts(edit self, targets: Targets, debt: Debt, is_deferrable: Bool = false) {
+  for core, edit seen in @cores {
+    if is_target(targets, debt.sender, core, seen.space) {
+      seen.debts.push(Debt { ..debt, may_be_deferred: is_deferrable and seen.doing is :asleep })
+    } else if not debt.is_call and targets is :users(space) and seen.cached.has(space) {
+      seen.stale.push_unique(debt.pages())
+    }
   }
 }
 
