@@ -1,33 +1,36 @@
 # crosscall
 
-A cross-core call layer for simulated cores, as a Stet package. One core can ask others to run
-something, to flush something or to stand still.
+The cores of a multiprocessor often need something from each other. One core may need the others to
+run a function, to forget a memory mapping that it has changed, or to stand still for a moment. The
+usual way to ask is an interrupt, which is slow, and which wakes a core that was saving power.
 
-- Each core has a queue of preallocated entries. It's sent an interrupt only if it has none pending
-  and isn't already watching its queue.
-- Compatible flushes merge. A sleeping core isn't woken for one, and catches up before its next
-  task. A call that's marked as deferrable lets it sleep too.
-- A request can go to just the cores that are in an address space. One that has left catches up when
-  it comes back.
-- A waiting caller keeps serving its own queue, so two callers can't trap each other.
-- Whole-machine stops take turns, and hold any core that wakes in the middle of one.
+This Stet package simulates the part of a kernel that does the asking, with few interrupts. You give
+it a script for each core. It tells you when each step finished, how many interrupts were sent and
+saved, and which cores failed to answer. It's for trying out a kernel's design, or for building into
+an emulator. It doesn't run on real cores or threads.
 
-Add it with `stet add PATH/TO/THIS/FOLDER local/crosscall`. `stet build demo/main.stet -o tmp/demo`
-builds a demo, which draws runs like this one (`=` task, `#` interrupts off, `F` flush, `.` waiting,
-`z` asleep, `+` overhead):
+## The words that it uses
 
-    Two flushes merge, and a sleeper catches up later
-      core 0  ==+++F.............+=================================
-      core 1  ====F.++...........+=================================
-      core 2  ################++F==================================
-      core 3  zzzzzzzzzzzzzzzzzzzzzzzzzzzzzz++++++++++++++F========
-      core 0's flush: sent at 300, resumed at 2900, completed at 6650
-      core 1's flush: sent at 600, resumed at 2900, completed at 6650
-      interrupts: 2 sent, 4 saved
+- A **tick** is the unit of simulated time. At the default costs, it's about a nanosecond.
+- A **task** is a core's own work.
+- A **call** asks other cores to run a function. The core that asks is the **sender**, and those
+  that it asks are its **targets**.
+- A **space** is an address space, which is one program's view of memory. It's made of numbered
+  **pages**, and a core caches where they are.
+- A **flush** asks cores to drop some pages from that cache, because their entries are out of date.
+- A **stop** makes every other core stand still, until its sender releases it.
+- The **layer** is the code that carries these three kinds of request. It gives each core a queue.
 
-## Running scripts
+## Running a simulation
 
-`run` takes a script for each core, and plays them in simulated time.
+Make a program, and add this package to it:
+
+    stet new trial tool empty
+    cd trial
+    stet add PATH/TO/THIS/FOLDER local/crosscall
+
+Put this in src/main.stet, and then type `stet run`. Core 1 has the other three cores flush eight
+pages, while core 0 is asleep. Later, core 2 calls core 3, which has locked up.
 
 ```stet
 import local/crosscall { Pages }
@@ -41,32 +44,63 @@ fn main() {
   ])
 
   flush = report.timings[1][0]
-  if flush.resumed is some(time) { Console.print("core 1 went on at {time}") }  // 1200
-  if flush.completed is some(time) { Console.print("the sleeper caught up at {time}") }  // 12150
-  Console.print("interrupts saved: {report.counts.interrupts_saved()}")  // 1
-  Console.print("failed to answer: {report.unanswered}")  // [3]
+  if flush.resumed is some(time) { Console.print("core 1 went on at {time}") }
+  if flush.completed is some(time) { Console.print("the sleeper caught up at {time}") }
+  Console.print("interrupts saved: {report.counts.interrupts_saved()}")
+  Console.print("failed to answer: {report.unanswered}")
 }
 ```
 
+It prints this:
+
+    core 1 went on at 1200
+    the sleeper caught up at 12150
+    interrupts saved: 1
+    failed to answer: [3]
+
+The flush didn't wake core 0, which saved an interrupt. Core 0 did it on waking, before it could run
+a task. So the flush *resumed* at 1200, when its sender went on, but *completed* at 12150, when its
+last target had acted. Nothing times out, so core 2 waits for good, and the report names core 3.
+
+A script can have these steps:
+
 | Step | What the core does |
 |-|-|
-| `:work(ticks)`, `:work_masked(ticks)` | Runs a task, with interrupts on or off. |
-| `:call(targets, ticks, mode)` | Has each target run a call that takes this long. |
-| `:deferrable_call(targets, ticks, mode)` | The same, but a target that's asleep runs it when it next wakes. |
-| `:flush(targets, flush, mode)` | Has each target flush `:pages(…)`, `:space(id)` or `:everything`. |
-| `:switch(space)`, `:switch(none)` | Moves to an address space, or to none for kernel work. |
-| `:stop`, `:release` | Stops the machine without waking any sleeper, and lets it go. In between it may work, flush and switch, but not sleep, stop again or send any call. |
-| `:sleep(ticks)` | Sleeps. An ordinary call wakes it for just long enough to serve its queue. |
-| `:hang` | Locks up for good. |
+| `:work(ticks)`, `:work_masked(ticks)` | It runs a task, with interrupts on or off. |
+| `:call(targets, ticks, mode)` | It has each target run a call that takes this long. |
+| `:deferrable_call(targets, ticks, mode)` | It does the same, but a target that's asleep runs the call when it next wakes. |
+| `:flush(targets, flush, mode)` | It has each target flush `:pages(…)`, `:space(id)` or `:everything`. |
+| `:switch(space)`, `:switch(none)` | It moves to a space, or to none for kernel work. |
+| `:stop`, `:release` | It stops the machine without waking any sleeper, and lets it go. In between it may work, flush and switch, but not sleep, stop again or send any call. |
+| `:sleep(ticks)` | It sleeps. An ordinary call wakes it for just long enough to serve its queue. |
+| `:hang` | It locks up for good. |
 
-Targets are `:core(n)`, `:others`, `:all`, `Targets.of([1, 3])` or `:users(space)`, and a mode is
-`:wait` or `:no_wait`. [Options](simulator/script.stet) set the costs, the size of the queues, how
-many spaces a core keeps and a deadline, and can add a timeline to the
-[Report](simulator/report.stet). Nothing times out: a caller whose target hangs never resumes, and
-the report names that target.
+The targets are `:core(n)`, `:others`, `:all`, `Targets.of([1, 3])` or `:users(space)`. The mode is
+`:wait` if the sender waits for them to act, and `:no_wait` if it doesn't. You can also pass
+[Options](simulator/script.stet), which set the costs, the size of the queues and a deadline, and
+can add a timeline to the [Report](simulator/report.stet). `run` fails with a `BadScript` if a
+script can't be played, such as one that names a core that doesn't exist.
+
+A core is sent an interrupt only if it has none pending, and isn't already watching its queue.
+Flushes that pile up for one core are merged where they can be. A sender goes on serving its own
+queue while it waits, so two senders can't trap each other.
+
+To see some runs drawn, type `stet run demo/main.stet` in this package's folder. In this one, `=` is
+a task, `#` is a task with interrupts off, `F` is a flush, `.` is waiting, `z` is sleep, and `+` is
+overhead, such as sending an interrupt or waking.
+
+    Two flushes merge, and a sleeper catches up later
+      core 0  ==+++F.............+=================================
+      core 1  ====F.++...........+=================================
+      core 2  ################++F==================================
+      core 3  zzzzzzzzzzzzzzzzzzzzzzzzzzzzzz++++++++++++++F========
+      core 0's flush: sent at 300, resumed at 2900, completed at 6650
+      core 1's flush: sent at 600, resumed at 2900, completed at 6650
+      interrupts: 2 sent, 4 saved
 
 ## Unmapping pages
 
+When a program unmaps some pages, only the cores that are running it have to flush them at once.
 `:users(space)` are the cores that are in that space when the request is sent. A flush to them has
 to be of that space. Here a thread of space 1 moves from core 1 to core 2 before an unmap:
 
@@ -89,11 +123,12 @@ fn main() {
 }
 ```
 
-Core 1 still keeps pages of space 1, but it's absent, so the unmap leaves it alone. It flushes the
-whole space when it switches back at 5000. Core 3 was never in the space, and does nothing.
+Core 1 is *absent* from space 1, which means that it has left but still keeps pages of it cached.
+The unmap leaves it alone, and it flushes the whole space when it switches back at 5000. Core 3 was
+never in the space, and does nothing.
 
-A core keeps up to `kept_spaces` spaces, six by default, counting the one that it's in. To make room
-for another, it flushes the one that it left longest ago.
+A core keeps six spaces, counting the one that it's in, unless the option `kept_spaces` says
+otherwise. To make room for another, it flushes the one that it left longest ago.
 
 ## Letting a call wait for a sleeper
 
@@ -125,10 +160,15 @@ it owes no answer, and a stop leaves it asleep.
 Calls don't merge, so a sleeper can be left with at most `queue_size` of them, 16 by default. One
 more wakes it. That call's sender waits until there's room, but not for the sleeper to run it.
 
-## Two answers that can mislead
+## Answers that can mislead
+
+A sender serves its own queue before it goes on, so **a stream of calls holds up a caller that
+already has its answer.** A call that completes at 910 doesn't resume until 200,100, if another core
+meanwhile sends its sender 1,000 calls of 200 ticks.
 
 A core sends its interrupts one after another, but they're all pending, and all counted, from the
-moment of its request. At the default costs, 1,023 of them take 102,300 ticks to send.
+moment of its request. At the default costs, 1,023 of them take 102,300 ticks to send. That has
+two effects:
 
 - **A request can wait for an interrupt that another core has yet to send.** A core with one pending
   isn't sent a second, so a later request to it waits for the first, whoever sent that. This can add
@@ -143,9 +183,10 @@ moment of its request. At the default costs, 1,023 of them take 102,300 ticks to
 
 ## Driving the layer yourself
 
-`Layer` is the protocol alone, for an emulator or a scheduler of your own. Each method is one atomic
-step, so it isn't for real threads. After a core sends a request, switches spaces, takes an
-interrupt or wakes, it polls until it's told to proceed.
+`run` is built on `Layer`, which has no clock, and which you can use in an emulator or a scheduler
+of your own. Each of its methods is one atomic step by one core. After a core sends a request,
+switches spaces, takes an interrupt or wakes, it has to *poll*, which asks the layer what to do
+next. It goes back to its task only when it's told to proceed.
 
 ```stet
 import local/crosscall { Call, Core, Layer }
@@ -177,9 +218,14 @@ fn main() {
 }
 ```
 
-To send a deferrable call, write `layer.call(0, :others, call, is_deferrable: true)`.
-[protocol/layer.stet](protocol/layer.stet) describes the rest, such as `flush`, `switch`,
-`space_of`, `try_sleep`, `stop`, `release` and `owes_answer`.
+To send a deferrable call, write `layer.call(0, :others, call, is_deferrable: true)`. You needn't
+poll a waiting core over and over, since the layer *nudges* it when something has changed for it,
+and `next_nudge` returns those cores. [protocol/layer.stet](protocol/layer.stet) describes the other
+methods, such as `flush`, `switch`, `try_sleep`, `stop`, `release` and `owes_answer`.
+
+The layer panics if it's misused. For example, you can't name a core that doesn't exist, send a
+request before being told to proceed, call while holding a stop, or send a space's users a flush of
+anything else. [tests/misuse.tests](tests/misuse.tests) lists what a core may do in each state.
 
 ## Speed and size
 
@@ -214,80 +260,71 @@ its own list of those cores.
 
 ## What's proved
 
-These hold of `Layer`, for any number of cores, any size of queue, any number of kept spaces and any
-order of the cores' steps. The first six are stated over whole runs, as seen from outside, in
-[protocol/layer_laws.stet](protocol/layer_laws.stet).
+The proofs are about `Layer`. They hold for any number of cores, any size of queue, any number of
+kept spaces and any order of the cores' steps. **Nothing is proved of `run`.**
 
-- **Running and sleeping.** The layer is never wrong about which cores are running a task or asleep.
-  A core starts out running, and only its own steps change that. It's in the space that its latest
-  switch named, or at first in none.
-- **Calls.** A core is handed just the calls that it was sent, once each and in the order that they
-  were sent. It isn't told to proceed while one is left, even one that was deferred or is still
-  waiting for room. A caller that waits isn't told to proceed until every target has finished its
-  call, except those that a deferrable call found asleep.
-- **Sleepers.** A sleeper owes no answer and gets no new interrupt for a flush, a stop or a
-  deferrable call. That lasts until it wakes, or is sent an ordinary call or more deferrable ones
-  than its queue holds. An interrupt from before it slept can still wake it.
-- **Flushes.** Every page that a core is asked to flush is in the next flush that it's handed, which
-  comes before it's next told to proceed. Once a sender that waits has been told to proceed, none of
-  its targets runs a task or a call before it has been handed that flush.
-- **Unmaps.** Once a sender that waits for a flush to a space's users has been told to proceed, no
-  core runs a task or a call in that space with one of those pages cached from before it asked. A
-  core is taken to cache every page of the space that it's in, and to keep each one after it leaves,
-  until it's handed a flush of that page.
-- **Stops.** From when a stop's sender is told to proceed until it releases the stop, no other core
-  runs a task, a call or a flush. Any that polls is told to stand still, so no second stop comes
-  into force.
-- **Cores that aren't asked.** Sending a call or a flush doesn't interrupt or wake any core but its
-  sender and its targets, or need an answer from one. So a request to a space's users doesn't
-  disturb the cores outside that space, though one that misses a flush has to catch up when it comes
-  back.
-- **Interrupts.** No core is sent a second one before it has taken the first. Once `next_interrupt`
-  returns none, one is on its way to each running core that has a request, and to each sleeper that
-  has a call that wasn't deferred.
-- **Waiting.** A core is told to wait only for an answer that's due to it, or for its own stop. A
-  target that a deferrable call found asleep owes that sender nothing but room in its queue. A core
-  is told to stand still only while a stop is under way. That a release ends it is only tested.
-- **Owing an answer.** `owes_answer` never names a core that's standing still. It names a sleeper
-  just if that has a call that wasn't deferred. It names any other core just if that has a call or a
-  flush to begin or finish, or a stop to join or release. So it names every core that keeps the
-  sender of a call or a flush waiting, unless a stop is holding that core.
-- Merging flushes adds no page while one of the eight slots is free.
+These six are proved over whole runs, in [protocol/layer_laws.stet](protocol/layer_laws.stet):
+
+- **No call is lost, repeated or reordered.** A core is handed just the calls that it was sent, once
+  each and in order, and doesn't go back to a task while one is left. A sender that waits doesn't go
+  on until its targets have run the call, apart from those that a deferrable call found asleep.
+- **No flush is lost.** Every page that a core is asked to flush is in the next flush that it's
+  handed, which comes before it's next told to proceed. Once a sender that waits has gone on, no
+  target runs a task or a call until it has been handed that flush.
+- **An unmap leaves no stale page in use.** Once a sender has waited for a flush to a space's users,
+  no core runs a task or a call in that space with one of those pages cached from before it asked.
+- **A stop holds every other core.** While it's in force, no other core runs a task, a call or a
+  flush, and no second stop comes into force.
+- **Sleepers are left alone.** A flush, a stop or a deferrable call raises no interrupt for a
+  sleeper, and needs no answer from it. That lasts until it wakes, or is sent an ordinary call or
+  more deferrable ones than its queue holds.
+- **The layer knows where each core is.** It's never wrong about whether a core is running a task or
+  asleep, or about which space it's in.
+
+These are proved of each method:
+
+- Sending a call or a flush doesn't interrupt or wake any core but its sender and its targets, or
+  need an answer from one.
+- No core is sent a second interrupt before it has taken the first. A running core with a request
+  always has one coming, and so does a sleeper with a call that wasn't deferred.
+- A core is told to wait only for an answer that's due to it, or for its own stop. It's told to
+  stand still only while a stop is under way.
+- `owes_answer` names every core that keeps a call's or a flush's sender waiting, unless a stop is
+  holding that core. It never names one that has nothing to do, is standing still, or is asleep with
+  only deferred calls.
+- Merging adds no page to a core's flushes while it has fewer than eight separate ones.
 - Once a layer is made, sending, polling, answering, switching, sleeping and stopping never
   allocate.
 
 The proofs say what can't happen. They don't say that a core ever gets its turn, or that a step
-doesn't panic. They take `Flush.covers` as the meaning of a flush, and they stop at the layer:
-nothing is proved of `run`.
+doesn't panic. They take `Flush.covers` as the meaning of a flush, and suppose that a core caches a
+page only while it's in that page's space.
 
 ## What's only tested
 
-- Healthy cores never deadlock, and correct use never panics.
-- A release ends its stop and lets the other cores go on, and a core with nothing to do may sleep.
-- A waiting core is nudged (by `next_nudge`) when it can go on, and a request to a space's users
-  nudges no other core outside that space.
+- `run` drives the layer as its scripts say, and its times and unanswered cores are right, with or
+  without a deadline.
+- Healthy cores never deadlock. Correct use never panics, and misuse does.
+- The counts of interrupts and merged flushes are right, and compatible flushes do merge.
 - A flush is done before any call that's sent after it.
-- A stop comes into force without waiting for a sleeper that has only deferred calls.
-- Stops are granted in the order that they were asked for, and compatible flushes do merge.
+- Stops are granted in the order that they were asked for, and don't wait for a sleeper that has
+  only deferred calls. A release ends its stop, and lets the other cores go on.
+- A core with nothing to do may sleep.
+- A waiting core is nudged when it can go on, and a request to a space's users nudges no other core
+  outside that space.
 - A full core drops the space that it left longest ago, a flush of a whole space ends an absence,
   and a switch flushes no more than it has to.
 - `each_target` visits the cores that a request goes to, and no method accepts or lists a core that
   doesn't exist.
 - The figures for memory are right, and a run's memory doesn't grow with each flush to each sleeper.
 - A flush of pages stays quick on cores that keep thousands of spaces.
-- The counts of interrupts and merged flushes are right.
-- `run` drives the layer as its scripts say, and its times and unanswered cores are right, with or
-  without a deadline.
 
-The layer is tested over every interleaving of small workloads on two and three cores, on long
-random runs of up to twelve, and against a slow, plain version. The largest that's tested has 4,100
-cores. Reports are compared with times that were worked out by hand, and with the timelines of
-random scripts. The scripts in test/ check the memory of 100,000 flushes to 1,023 sleepers, and the
-time of as many to cores that keep up to 65,536 spaces.
+The layer is tested in every order of a few steps on two and three cores, on long random runs of up
+to twelve, and against a slow, plain version. The largest that's tested has 4,100 cores. Reports are
+compared with times that were worked out by hand, and with the timelines of random scripts. Two
+scripts measure 100,000 flushes: their memory with 1,023 sleepers, and their time on cores that keep
+up to 65,536 spaces.
 
-## What's checked at run time
-
-`run` fails with a `BadScript` if it's misused, and `Layer` panics: if, say, a core that doesn't
-exist is named, one sends a request before it has been told to proceed, the holder of a stop calls,
-or a flush to a space's users isn't of that space. [tests/misuse.tests](tests/misuse.tests) lists
-the methods that a core may use in each state.
+To check all of this yourself, type `stet prove --thorough` and then
+`stet test --thorough --scripts`. [NOTES.md](NOTES.md) has the finer rules, and
+[AGENTS.md](AGENTS.md) says where the code and the tests are.
