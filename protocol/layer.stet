@@ -765,8 +765,6 @@ fn Layer.begin_next_stop(edit self) {
 
     invariant if (old self).are_interrupts_sound() { @are_interrupts_sound() }
     invariant have_same_work(@cores, old @cores)
-    invariant every other, state in @cores { state.sleeps_on(old @cores[other]) }
-    invariant every other, state in @cores { state.awaited == old @cores[other].awaited }
     invariant every other in 0..@cores.size {
       answers_due(@cores, other) == answers_due(old @cores, other)
     }
